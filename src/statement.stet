@@ -1,0 +1,115 @@
+// Reads one line of a rotation file.
+import time { Date }
+import ./ground { Degrees, Distance, Number, Zone }
+
+pub table Unit | symbol: Str {
+  yards        | "yd"
+  feet         | "ft"
+  meters       | "m"
+  paces        | "paces"
+}
+
+// What a line before the first green says.
+pub type Heading = course(Text) | start(Date) | units(Unit)
+
+// What a line within a green says.
+pub type Detail = reference(Degrees) | steep(Zone) | hole(distance: Distance, angle: Degrees)
+
+pub type Statement = heading(Heading) | green(Int) | detail(Detail)
+
+// Why a line can't be accepted, in words for the file's author.
+pub data BadLine { reason: Text }
+
+table Keyword | example: Str {
+  course      | "course Heron Point"
+  start       | "start 2027-04-01"
+  units       | "units yards"
+  green       | "green 7"
+  reference   | "reference 350"
+  steep       | "steep 4 to 9 bearing 340 to 20"
+  hole        | "hole 5.5 angle 90"
+}
+
+// Returns none for a line that's blank or only a comment.
+pub fn parse(line: Str) -> Statement? {
+  // An editor may show a lone CR as a line break, and a comment would then swallow the next zone.
+  if line.char_list().any(c => c != '\t' and c.is_unsafe_to_print()) {
+    fail BadLine { reason: "the line has a control character in it" }
+  }
+
+  (code, _) = line.cut('#')
+  words = code.words().list()
+  first = try words.first()
+  keyword = Keyword.from_name(first)
+    else fail expected("course, start, units, green, reference, steep or hole", first)
+
+  match words[..] {
+    // The name is the whole rest of the line, since courses have names such as "Pinehurst #2".
+    ["course", _, ..] => :heading(:course(line.words().list()[1..].join(" ")))
+    ["start", date] => :heading(:start(parse_date(date)))
+    ["units", unit] => :heading(:units(parse_unit(unit)))
+    ["green", number] => :green(parse_green_number(number))
+    ["reference", bearing] => :detail(:reference(parse_degrees(bearing)))
+    ["steep", near, "to", far, "bearing", from, "to", to] =>
+      :detail(:steep(parse_zone(near, far, from, to)))
+    ["hole", distance, "angle", angle] =>
+      :detail(:hole(parse_distance(distance), parse_degrees(angle)))
+    else => fail BadLine { reason: "expected a line like \"{keyword.example}\"" }
+  }
+}
+
+fn expected(wanted: Str, found: Str) -> BadLine {
+  BadLine { reason: "expected {wanted}, but found \"{found}\"" }
+}
+
+fn parse_date(word: Str) -> Date {
+  Date.parse(word) else fail expected("a date such as 2027-04-01", word)
+}
+
+fn parse_unit(word: Str) -> Unit {
+  Unit.from_name(word) else fail expected("yards, feet, meters or paces", word)
+}
+
+fn parse_green_number(word: Str) -> Int {
+  word.parse_digits(10) else fail expected("a green's number", word)
+}
+
+// Accepts only digits and a point, where `Number.read` would also take a sign or an exponent.
+fn parse_number(word: Str) -> Number? {
+  if word.bytes.all(byte => byte.is_digit() or byte == '.') { Number.read(word) } else { none }
+}
+
+fn parse_distance(word: Str) -> Distance {
+  if parse_number(word) is some(number) and Distance.of(number) is some(distance) {
+    return distance
+  }
+
+  fail expected("a distance of 0 or more, with at most two decimals", word)
+}
+
+fn parse_degrees(word: Str) -> Degrees {
+  if parse_number(word) is some(number) and Degrees.of(number) is some(degrees) { return degrees }
+  fail expected("0 to 360 degrees, with at most two decimals", word)
+}
+
+fn parse_zone(near: Str, far: Str, first: Str, last: Str) -> Zone {
+  zone = Zone {
+    near: parse_distance(near),
+    far: parse_distance(far),
+    first: parse_degrees(first),
+    last: parse_degrees(last),
+  }
+
+  // Such a zone would cover nothing, and so let every hole through.
+  if zone.near > zone.far {
+    fail BadLine { reason: "the nearer distance comes first, as in \"steep {far} to {near}\"" }
+  }
+
+  if zone.first == zone.last or (zone.first == 360 and zone.last == 0) {
+    fail BadLine {
+      reason: "bearings {first} to {last} could mean one direction or all of them; for a whole ring, write 0 to 360",
+    }
+  }
+
+  zone
+}

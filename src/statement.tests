@@ -1,0 +1,71 @@
+fn refusal(line: Str) -> Text {
+  _ = parse(line) catch e { return e.reason }
+  "accepted"
+}
+
+test "each kind of line is read" {
+  expect parse("course Heron Point") == :heading(:course("Heron Point"))
+  expect parse("start 2027-04-01") == :heading(:start(Date { year: 2027, month: 4, day: 1 }))
+  expect parse("units paces") == :heading(:units(:paces))
+  expect parse("green 18") == :green(18)
+  expect parse("reference 012.5") == :detail(:reference(12.5))
+  expect parse("steep 4 to 9.25 bearing 340 to 20")
+    == :detail(:steep(Zone { near: 4, far: 9.25, first: 340, last: 20 }))
+  expect parse("hole 5.5 angle 360") == :detail(:hole(5.5, 360))
+}
+
+test "spacing and comments don't matter" {
+  expect parse(each("", " \t", "# hole 1 angle 2")) is none
+  expect parse("\thole  5\tangle 90# by the bunker") == :detail(:hole(5, 90))
+}
+
+expect parse("course Pinehurst #2") == :heading(:course("Pinehurst #2"))
+
+test "every distance and angle is read exactly" (distance: Distance, angle: Degrees) {
+  expect parse("hole {distance} angle {angle}") == :detail(:hole(distance, angle))
+}
+
+test "a keyword with the wrong words gets an example that works" {
+  keyword = each(Keyword.all)
+  expect refusal(keyword.name) == "expected a line like \"{keyword.example}\""
+  expect refusal(keyword.example) == "accepted"
+}
+
+test "a line is never partly read" {
+  expect refusal("hole 5 angle 90 degrees") == `expected a line like "hole 5.5 angle 90"`
+  expect refusal("hole 5 bearing 90") == `expected a line like "hole 5.5 angle 90"`
+  expect refusal("stepe 4 to 9 bearing 340 to 20")
+    == `expected course, start, units, green, reference, steep or hole, but found "stepe"`
+}
+
+test "a number that's out of range or would be rounded is refused" {
+  word = each("-1", "+1", "1e1", "1,5", "1.2.3", ".", "4.005", "north", "99999999999999999999")
+  expect refusal("hole {word} angle 0")
+    == "expected a distance of 0 or more, with at most two decimals, but found \"{word}\""
+  expect refusal("reference {word}")
+    == "expected 0 to 360 degrees, with at most two decimals, but found \"{word}\""
+}
+
+test "other bad values are refused" {
+  expect refusal("hole 1 angle 360.01")
+    == `expected 0 to 360 degrees, with at most two decimals, but found "360.01"`
+  expect refusal("green 7a") == `expected a green's number, but found "7a"`
+  expect refusal("start 2027-02-29") == `expected a date such as 2027-04-01, but found "2027-02-29"`
+  expect refusal("units cubits") == `expected yards, feet, meters or paces, but found "cubits"`
+}
+
+test "a zone that's backward or ambiguous is refused" {
+  expect refusal("steep 9 to 4 bearing 10 to 20")
+    == `the nearer distance comes first, as in "steep 4 to 9"`
+
+  bearings = each("90 to 90", "0 to 0", "360 to 0", "360 to 360")
+  expect refusal("steep 4 to 9 bearing {bearings}")
+    == "bearings {bearings} could mean one direction or all of them; for a whole ring, write 0 to 360"
+  expect refusal("steep 4 to 9 bearing 0 to 360") == "accepted"
+}
+
+test "a comment can't hide a zone behind an odd line break" {
+  line_break = each("\r", "\u{c}", "\u{85}", "\u{2028}")
+  expect refusal("# the bank{line_break}steep 4 to 9 bearing 10 to 20")
+    == "the line has a control character in it"
+}
