@@ -1,0 +1,116 @@
+// Reads a rotation file as it's written. Whether its holes are safe is left to the course module.
+import time { Date }
+import ./ground { Degrees, Distance, Zone }
+import ./statement { BadLine, Detail, Heading, Unit }
+
+// `angle` is clockwise from the green's reference.
+pub data Hole { line: Int, distance: Distance, angle: Degrees }
+
+pub data Steep { line: Int, zone: Zone }
+
+pub data GreenPlan {
+  number: Int,
+  line: Int,
+  reference: Degrees? = none,
+  zones: List<Steep> = [],
+  holes: List<Hole> = [],
+}
+
+pub data Header { name: Text?, start: Date, unit: Unit }
+
+pub data Plan { header: Header, greens: List<GreenPlan> }
+
+// Something to mend in the file, with the line and the green that it's about, if there are any.
+pub data Mistake { line: Int? = none, green: Int? = none, reason: Text }
+
+pub Mistake is Shown {
+  fn text(self) -> Text {
+    var place = ""
+    if @line is some(line) { place.add("line {line}: ") }
+    if @green is some(green) { place.add("green {green}: ") }
+    place + @reason
+  }
+}
+
+// Stops at the first mistake, since after a misspelled `green`, the lines that follow would be
+// blamed on the wrong green.
+pub fn parse(text: Str) -> Plan fails Mistake {
+  var draft = Draft {}
+  for index, line in text.lines() {
+    draft.add(index + 1, line) catch e {
+      fail Mistake { line: index + 1, green: draft.green_of(line), reason: e.reason }
+    }
+  }
+
+  if draft.greens.is_empty() { fail Mistake { reason: "the file has no greens" } }
+  start = draft.start else fail missing_heading("start 2027-04-01")
+  unit = draft.unit else fail missing_heading("units yards")
+  Plan { header: Header { name: draft.name, start, unit }, greens: draft.greens }
+}
+
+fn missing_heading(example: Str) -> Mistake {
+  Mistake { reason: "a line like \"{example}\" is needed before the first green" }
+}
+
+// What has been read so far.
+type Draft {
+  name: Text? = none,
+  start: Date? = none,
+  unit: Unit? = none,
+  greens: List<GreenPlan> = [],
+  line_by_green: Map<Int, Int> = Map(),
+}
+
+// Returns the green that a new line belongs to. One that begins a green isn't part of the last.
+fn Draft.green_of(self, line: Str) -> Int? {
+  if line.trim().lower_ascii().starts_with("green") { none } else { @greens.last()?.number }
+}
+
+fn Draft.add(edit self, line_number: Int, line: Str) {
+  parsed = statement.parse(line) else return
+  match parsed {
+    :heading(heading) => @add_heading(heading)
+    :green(number) => @begin_green(line_number, number)
+    :detail(detail) => {
+      edit green = @greens.last() else fail BadLine {
+        reason: "this belongs to a green, so put it after a line like \"green 1\"",
+      }
+
+      green.add(line_number, detail)
+    }
+  }
+}
+
+fn Draft.add_heading(edit self, heading: Heading) {
+  if not @greens.is_empty() {
+    fail BadLine { reason: "this is about the whole course, so put it before the first green" }
+  }
+
+  match heading {
+    :course(name) => set_once(edit @name, name, "course's name")
+    :start(date) => set_once(edit @start, date, "start date")
+    :units(unit) => set_once(edit @unit, unit, "unit")
+  }
+}
+
+fn Draft.begin_green(edit self, line: Int, number: Int) {
+  if @line_by_green.get(number) is some(earlier) {
+    fail BadLine { reason: "green {number} is already on line {earlier}" }
+  }
+
+  @line_by_green[number] = line
+  @greens.push(GreenPlan { number, line })
+}
+
+fn GreenPlan.add(edit self, line: Int, detail: Detail) {
+  match detail {
+    :reference(bearing) => set_once(edit @reference, bearing, "reference")
+    :steep(zone) => @zones.push(Steep { line, zone })
+    :hole(distance, angle) => @holes.push(Hole { line, distance, angle })
+  }
+}
+
+fn set_once<T>(edit setting: T?, take value: T, name: Str) {
+  if setting is not none { fail BadLine { reason: "the {name} is given twice" } }
+  setting = value
+}
