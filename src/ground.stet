@@ -16,6 +16,9 @@ pub type Bearing = Number where 0 <= it < 360
 // It wraps past north if `last` is below `first`, and is a whole ring if they're 0 and 360.
 pub data Zone { near: Distance, far: Distance, first: Degrees, last: Degrees }
 
+// Writes 5.50 as 5.5, and 90.00 as 90.
+pub fn short(number: Number) -> Text { number.text().without_trailing_zeros() }
+
 // Returns the compass bearing that lies `angle` clockwise of `reference`.
 pub fn compass_bearing(reference: Degrees, angle: Degrees) -> Bearing {
   claim any turns in 0..=2 {

@@ -31,3 +31,5 @@ test "0 to 360 is a whole ring" { expect wedge(0, 360).covers(6, each(0, 180, 35
 test "the center marker touches a zone that reaches it, at any bearing" {
   expect Zone { near: 0, far: 3, first: 80, last: 120 }.covers(0, each(0, 100, 270))
 }
+
+expect [short(0), short(5.5), short(0.05), short(100)] == ["0", "5.5", "0.05", "100"]

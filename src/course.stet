@@ -1,0 +1,126 @@
+// Checks a plan. Cards are made only from a Course, and only this module can make one.
+import ./ground { Bearing, Degrees, compass_bearing, touches }
+import ./plan { GreenPlan, Header, Hole, Mistake, Plan, Steep }
+
+// The hole is in the zone or on its edge, on a green that has this reference.
+pub spec fn is_steep(hole: Hole, reference: Degrees, steep: Steep) -> Bool {
+  touches(steep.zone, hole.distance, reference.units + hole.angle.units)
+}
+
+pub type Green {
+  pub readonly number: Int,
+  pub readonly reference: Degrees,
+  pub readonly zones: List<Steep>,
+  pub readonly holes: List<Hole>,
+}
+  claim @holes.size > 0
+  claim every hole in @holes {
+    every steep in @zones { not is_steep(hole, @reference, steep) }
+  }
+
+pub type Course { pub readonly header: Header, pub readonly greens: List<Green> }
+
+pub type Problem = no_reference | no_holes | too_steep(hole: Hole, bearing: Bearing, steep: Steep)
+
+pub data Fault { green: Int, line: Int, problem: Problem }
+
+pub data Rejected { faults: List<Fault> }
+
+// The green has a reference and a hole, and none of its holes is steep.
+spec fn is_sound(green: GreenPlan) -> Bool {
+  green.reference is some(reference) and green.holes.size > 0 and every hole in green.holes {
+    every steep in green.zones { not is_steep(hole, reference, steep) }
+  }
+}
+
+spec fn is_as_written(green: Green, written: GreenPlan) -> Bool {
+  green.number == written.number
+    and written.reference == green.reference
+    and green.zones == written.zones
+    and green.holes == written.holes
+}
+
+// Fails with the faults of every green, so that they can all be mended at once.
+pub fn check(plan: Plan) -> Course fails Rejected {
+  claim succeeds == every green in plan.greens { is_sound(green) }
+  claim if succeeds {
+    result.header == plan.header
+      and result.greens.size == plan.greens.size
+      and every at, green in result.greens { is_as_written(green, plan.greens[at]) }
+  }
+
+  claim if fails Rejected { faults: reported } { reported == plan.greens.flat_map(faults_of) }
+
+  faults = plan.greens.flat_map(faults_of)
+  if not faults.is_empty() { fail Rejected { faults } }
+
+  var greens = List<Green>()
+  for green in plan.greens {
+    reference = green.reference else panic("a green with no faults has a reference")
+    greens.push(Green { number: green.number, reference, zones: green.zones, holes: green.holes })
+  }
+
+  Course { header: plan.header, greens }
+}
+
+fn faults_of(green: GreenPlan) -> List<Fault> {
+  claim result.is_empty() == is_sound(green)
+  claim every fault in result { fault.green == green.number }
+  claim if green.reference is none {
+    result.has(Fault { green: green.number, line: green.line, problem: :no_reference })
+  }
+
+  // A steep hole's line is named, and no other hole is called steep.
+  claim if green.reference is some(reference) {
+    every hole in green.holes {
+      if any steep in green.zones { is_steep(hole, reference, steep) } {
+        any fault in result {
+          fault.line == hole.line and fault.problem is :too_steep(_, _, _)
+        }
+      }
+    }
+  }
+
+  claim every fault in result {
+    if fault.problem is :too_steep(hole, _, steep) {
+      fault.line == hole.line
+        and green.holes.has(hole)
+        and green.zones.has(steep)
+        and green.reference is some(reference)
+        and is_steep(hole, reference, steep)
+    }
+  }
+
+  var faults = List<Fault>()
+  if green.holes.is_empty() {
+    faults.push(Fault { green: green.number, line: green.line, problem: :no_holes })
+  }
+
+  reference = green.reference else {
+    faults.push(Fault { green: green.number, line: green.line, problem: :no_reference })
+    return faults
+  }
+
+  for hole in green.holes {
+    bearing = compass_bearing(reference, hole.angle)
+    steep = green.zones.first_where(each_zone => each_zone.zone.covers(hole.distance, bearing))
+      else continue
+    faults.push(Fault {
+      green: green.number,
+      line: hole.line,
+      problem: :too_steep(hole, bearing, steep),
+    })
+  }
+
+  faults
+}
+
+pub fn Fault.mistake(self) -> Mistake {
+  reason = match @problem {
+    :no_reference => "no reference; add its compass bearing on a line like \"reference 350\""
+    :no_holes => "no holes; add one on a line like \"hole 5.5 angle 90\""
+    :too_steep(hole, bearing, steep) => "the hole at distance {ground.short(hole.distance)}, compass bearing {ground.short(bearing)}, is in or on the edge of the steep zone on line {steep.line}"
+  }
+
+  Mistake { line: @line, green: @green, reason }
+}

@@ -1,0 +1,66 @@
+// Returns the errors for these greens, whose first line is line 3 of the file.
+fn errors(greens: Str) -> List<Text> {
+  written = plan.parse("start 2027-04-01\nunits yards\n{greens}")
+  _ = check(written) catch e { return e.faults.map(fault => fault.mistake().text()) }
+  []
+}
+
+test "the same position is safe on one green and steep on another, by their references" {
+  greens = """
+    green 1
+      reference 90
+      steep 4 to 9 bearing 340 to 20
+      hole 5 angle 30
+    green 2
+      reference 350
+      steep 4 to 9 bearing 340 to 20
+      hole 5 angle 30
+    """
+  expect errors(greens) == [
+    "line 10: green 2: the hole at distance 5, compass bearing 20, is in or on the edge of the steep zone on line 9",
+  ]
+}
+
+test "a zone is by the compass, and applies only to its own green" {
+  greens = """
+    green 1
+      reference 180
+      steep 4 to 9 bearing 80 to 100
+      hole 5 angle 90
+    green 2
+      reference 0
+      hole 5 angle 90
+    """
+  expect errors(greens).is_empty()
+}
+
+test "a sum that a float would miss lands exactly on the edge" {
+  expect errors("green 1\nreference 0.1\nsteep 1 to 2 bearing 350 to 0.3\nhole 1 angle 0.2").size
+    == 1
+  expect errors("green 1\nreference 0.1\nsteep 1 to 2 bearing 350 to 0.3\nhole 1 angle 0.21").size
+    == 0
+}
+
+test "a missing reference is an error, even on a green with no zones" {
+  expect errors("green 1\nreference 10\nhole 1 angle 0\ngreen 2\nhole 1 angle 0")
+    == [`line 6: green 2: no reference; add its compass bearing on a line like "reference 350"`]
+}
+
+test "every fault is reported, wherever the zones and the reference are written" {
+  greens = """
+    green 1
+      hole 0 angle 0
+      hole 7 angle 0
+      hole 9 angle 180
+      steep 0 to 2 bearing 10 to 20
+      steep 9 to 12 bearing 0 to 360
+      reference 200
+    green 2
+      reference 5
+    """
+  expect errors(greens) == [
+    "line 4: green 1: the hole at distance 0, compass bearing 200, is in or on the edge of the steep zone on line 7",
+    "line 6: green 1: the hole at distance 9, compass bearing 20, is in or on the edge of the steep zone on line 8",
+    `line 10: green 2: no holes; add one on a line like "hole 5.5 angle 90"`,
+  ]
+}
