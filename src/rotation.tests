@@ -1,0 +1,56 @@
+import ./plan
+
+const two_greens = """
+  start 2028-02-27
+  units yards
+  green 9
+    reference 350
+    hole 1 angle 20
+    hole 2 angle 0
+    hole 3 angle 0
+  green 4
+    reference 90
+    hole 4 angle 20
+    hole 5 angle 0
+  """
+
+fn pins(date: Str) -> List<Pin> {
+  pins_on(course.check(plan.parse(two_greens)), Date.parse(date) else panic("that's a date"))
+}
+
+fn positions(date: Str) -> List<Int> { pins(date).map(pin => pin.position) }
+
+test "the start date has each green's first hole, by that green's reference" {
+  expect pins("2028-02-27") == [
+    Pin {
+      green: 9,
+      position: 1,
+      position_count: 3,
+      distance: 1,
+      angle: 20,
+      reference: 350,
+      bearing: 10,
+    },
+    Pin {
+      green: 4,
+      position: 1,
+      position_count: 2,
+      distance: 4,
+      angle: 20,
+      reference: 90,
+      bearing: 110,
+    },
+  ]
+}
+
+test "each green goes round its own rotation, across a leap day" {
+  expect positions("2028-02-28") == [2, 2]
+  expect positions("2028-02-29") == [3, 1]
+  expect positions("2028-03-01") == [1, 2]
+  expect positions("2028-03-04") == [1, 1]
+}
+
+test "the rotation carries on into later years" {
+  expect positions("2029-01-01") == [1, 2]  // This is 309 days after the start.
+  expect positions("9999-12-31") == [3, 2]  // This is 2,911,655 days after it.
+}
