@@ -1,0 +1,49 @@
+// Lays out one day's card.
+import time { Date }
+import unicode
+import zone
+import ./course { Course }
+import ./ground { Bearing, short }
+import ./rotation { Pin }
+import ./statement { Unit }
+
+const column_names: List<Text> = ["Green", "Position", "Distance", "Angle", "Reference", "Compass"]
+
+const legend = """
+  Distance is from the center marker. Angle is clockwise from the
+  green's reference. Compass is the bearing from the marker to the hole.
+  """
+
+pub fn render(checked: Course, date: Date) -> Text {
+  var card = ""
+  if checked.header.name is some(name) { card.add("{name}\n") }
+  card.add("Hole placements for {zone.format("%A %-d %B %Y", date.start_of_day())}\n\n")
+
+  var rows: List<List<Text>> = [column_names]
+  for pin in rotation.pins_on(checked, date) { rows.push(row(pin, checked.header.unit)) }
+
+  // The compass point, in a last column with no name, is the only one that's aligned left.
+  card.add(unicode.format_table(rows, List.filled(column_names.size, unicode.Align.right)))
+  card.add("\n{legend}\n")
+  card
+}
+
+fn row(pin: Pin, unit: Unit) -> List<Text> {
+  [
+    "{pin.green}",
+    "{pin.position} of {pin.position_count}",
+    "{short(pin.distance)} {unit.symbol}",
+    "{short(pin.angle)}°",
+    "{short(pin.reference)}°",
+    "{short(pin.bearing)}°",
+    compass_point(pin.bearing),
+  ]
+}
+
+const compass_points: [Str; 8] = ["N", "NE", "E", "SE", "S", "SW", "W", "NW"]
+
+// Returns the nearest of the eight points, so that the crew can see at a glance which way to walk.
+fn compass_point(bearing: Bearing) -> Text {
+  eighth: ground.Number = 45
+  compass_points[(bearing + 22.5).units / eighth.units % 8]
+}
