@@ -14,6 +14,9 @@ const legend = """
   green's reference. Compass is the bearing from the marker to the hole.
   """
 
+// This goes between two cards.
+pub const cut_line = "- ".repeat(35) + "-\n"
+
 pub fn render(checked: Course, date: Date) -> Text {
   var card = ""
   if checked.header.name is some(name) { card.add("{name}\n") }

@@ -2,14 +2,24 @@
 import cli
 import io
 import system
+import time { Date }
+import zone
+import ./card
 import ./course { Course }
+import ./dates { BadDate, DayCount }
 import ./plan { Mistake }
 
 // Prints a golf course's daily hole placement cards from its rotation file.
 type Command =
+  | print(file: cli.File, date: List<Date>, Print)  // print the card for each date, or for today
   | check(file: cli.File)  // look for mistakes in the file, and print no cards
 
+data Print {
+  days: DayCount = 1,  // print this many days in a row from each date
+}
+
 Command is cli.Cli
+Print is cli.Cli
 
 data BadFile { name: Text, mistakes: List<Mistake> }
 
@@ -24,6 +34,18 @@ fn load(file: cli.File) -> Course {
   }
 }
 
+// Uses the local date, since a crew that starts at dawn may be a day ahead of UTC.
+fn today() -> Date { zone.local(system.time_zone()).to_local(Clock.now()).date }
+
+fn print_cards(checked: Course, given: [Date], days: DayCount) {
+  firsts: List<Date> = if given.is_empty() { [today()] } else { copy given }
+  requested = dates.requested(firsts, days, checked.header.start)
+  for at, date in requested {
+    if at > 0 { Console.print(card.cut_line) }
+    Console.print(card.render(checked, date))
+  }
+}
+
 fn print_summary(checked: Course) {
   greens = checked.greens.size.with_noun("green", "greens")
   holes = checked.greens.sum(green => green.holes.size).with_noun("position", "positions")
@@ -33,24 +55,24 @@ fn print_summary(checked: Course) {
 
 fn run(command: Command) {
   match command {
+    :print(file, given, options) => print_cards(load(file), given, options.days)
     :check(file) => print_summary(load(file))
   }
 }
 
-fn print_error(message: Str) { Log.line("pins: {system.unquoted_line(message)}") }
+fn report(exit_code: u8, messages: [Text]) -> u8 {
+  for message in messages { Log.line("pins: {system.unquoted_line(message)}") }
+  exit_code
+}
 
 fn main() -> u8 {
   command = cli.read<Command>("pins") catch e { return cli.report(e) }
   run(command) catch failure {
-    match failure {
-      BadFile(bad) => {
-        for mistake in bad.mistakes { print_error("{bad.name}: {mistake}") }
-        return 1
-      }
-      io.Error(e) => {
-        print_error(e.unquoted())
-        return 2
-      }
+    return match failure {
+      BadFile(bad) => report(1, bad.mistakes.map(mistake => "{bad.name}: {mistake}"))
+      BadDate(e) => report(2, ["{e}"])
+      zone.UnknownZone(e) => report(2, ["can't tell today's date: {e}"])
+      io.Error(e) => report(2, [e.unquoted()])
     }
   }
 

@@ -1,5 +1,5 @@
 // These tests run the real main on a simulated machine.
-import server/scenarios { CommandResult, run_command, write_file }
+import server/scenarios { CommandResult, run_command, start_command, write_file }
 
 const example: [u8] = embed "../examples/heron-point.txt"
 
@@ -54,5 +54,90 @@ test "a file that can't be read gives exit code 2" with scenarios {
     write_file("latin1.txt", [0xb0])
     expect run_command("check latin1.txt")
       == CommandResult { exit_code: 2, stderr: "pins: latin1.txt: it isn't UTF-8 text\n" }
+  })
+}
+
+const two_cards = """
+  Heron Point
+  Hole placements for Saturday 3 April 2027
+
+  Green  Position  Distance  Angle  Reference  Compass
+      1    3 of 3      8 yd   225°       350°     215°  SW
+      2    1 of 2      6 yd    90°       135°     225°  SW
+      3    3 of 4    6.5 yd   200°     272.5°   112.5°  SE
+
+  Distance is from the center marker. Angle is clockwise from the
+  green's reference. Compass is the bearing from the marker to the hole.
+
+  - - - - - - - - - - - - - - - - - - - - - - - - - - - - - - - - - - - -
+
+  Heron Point
+  Hole placements for Sunday 4 April 2027
+
+  Green  Position  Distance  Angle  Reference  Compass
+      1    1 of 3    5.5 yd    10°       350°       0°  N
+      2    2 of 2    2.5 yd   270°       135°      45°  NE
+      3    4 of 4     10 yd   315°     272.5°   227.5°  SW
+
+  Distance is from the center marker. Angle is clockwise from the
+  green's reference. Compass is the bearing from the marker to the hole.
+
+
+  """
+
+test "print gives a card for each day" with scenarios {
+  request = each("2027-04-03 2027-04-04", "2027-04-03 --days 2")
+  with_tool(() => {
+    expect run_command("print heron.txt {request}") == CommandResult { stdout: two_cards }
+  })
+}
+
+test "a steep hole stops every card, even for a day that doesn't use it" with scenarios {
+  with_tool(() => {
+    write_file("faulty.txt", "{faulty}\nreference 0\n")
+    expect run_command("print faulty.txt 2027-04-01")
+      == CommandResult { exit_code: 1, stderr: "{faulty_errors.lines()[0]}\n" }
+  })
+}
+
+test "one bad date stops every card" with scenarios {
+  with_tool(() => {
+    expect run_command("print heron.txt 2027-04-01 2027-03-31") == CommandResult {
+      exit_code: 2,
+      stderr: "pins: 2027-03-31 is before the rotation starts, on 2027-04-01\n",
+    }
+
+    expect run_command("print heron.txt 9999-12-31 --days 2")
+      == CommandResult { exit_code: 2, stderr: "pins: --days goes past the year 9999\n" }
+
+    refused = run_command("print heron.txt 2027-04-01 {each("2027-04-31", "--days 0")}")
+    expect refused.exit_code == 2 and refused.stdout == ""
+  })
+}
+
+test "with no date, the card is for today in the local time zone" with scenarios {
+  // It's noon in UTC, so it's already tomorrow in the far east.
+  (time_zone, date) = each(("UTC", "2027-04-02"), ("AAA-13", "2027-04-03"))
+  noon = time.parse("2027-04-02T12:00:00Z") else panic("that's a time")
+  with_tool(() => {
+    scenarios.move_clock(noon - Clock.now())
+    dated = run_command("print heron.txt {date}")
+    expect run_command("TZ={time_zone} print heron.txt") == CommandResult { stdout: dated.stdout }
+  })
+}
+
+test "an unknown time zone isn't taken for UTC" with scenarios {
+  with_tool(() => {
+    refused = run_command("TZ=Nowhere/Land print heron.txt")
+    expect refused.exit_code == 2 and refused.stdout == ""
+    expect refused.stderr.starts_with("pins: can't tell today's date: ")
+  })
+}
+
+test "a reader that goes away ends the tool with 141" with scenarios {
+  with_tool(() => {
+    process = start_command("print heron.txt 2027-04-01")
+    process.close_output()
+    expect process.wait_for_exit(1m) == 141
   })
 }

@@ -29,9 +29,18 @@ END
 expect_exit 0 "$PROGRAM" check course.txt
 expect_text out 'No hole is on steep ground.'
 
+expect_exit 0 "$PROGRAM" print course.txt 2027-04-01
+expect_text out '    7    1 of 1      5 yd   100°       350°      90°  E'
+
+# With no date, it has to be allowed to read the machine's time zone.
+sed 's/^start .*/start 2000-01-01/' course.txt > started.txt
+expect_exit 0 "$PROGRAM" print started.txt
+expect_text out 'Hole placements for'
+
 { cat course.txt; echo 'hole 9 angle 30'; } > steep.txt
-expect_exit 1 "$PROGRAM" check steep.txt
+expect_exit 1 "$PROGRAM" print steep.txt 2027-04-01
 expect_text err 'line 7: green 7:'
+test ! -s out
 
 expect_exit 2 "$PROGRAM" check missing
 expect_text err 'no such file or folder'
