@@ -1,0 +1,85 @@
+// Compares the whole command with a model that's written from the spec and calls none of its code.
+// Directions are steps of 30 degrees and distances are small, so that holes often land on an edge.
+import server/scenarios { run_command }
+import ./main
+
+type Step = Int where 0 <= it <= 12
+type Reach = Int where 0 <= it <= 4
+type Width = Int where 1 <= it <= 12
+type Day = Int where 0 <= it <= 29
+
+data ModelZone { near: Reach, depth: Reach, first: Step, width: Width }
+data ModelHole { distance: Reach, angle: Step }
+
+type FewZones = List<ModelZone> where it.size <= 2
+type FewHoles = List<ModelHole> where 1 <= it.size <= 4
+
+data ModelGreen { reference: Step, zones: FewZones, holes: FewHoles }
+
+type FewGreens = List<ModelGreen> where 1 <= it.size <= 3
+
+fn ModelZone.line(self) -> Text {
+  bearings = if @width == 12 {
+    "0 to 360"
+  } else {
+    "{@first * 30} to {(@first + @width) % 12 * 30}"
+  }
+
+  "steep {@near} to {@near + @depth} bearing {bearings}"
+}
+
+// Walks clockwise across the zone, and looks for the hole at each step.
+fn ModelZone.holds(self, hole: ModelHole, reference: Step) -> Bool {
+  for distance in @near..=@near + @depth {
+    for step in @first..=@first + @width {
+      is_same_way = step % 12 == (reference + hole.angle) % 12
+      if distance == hole.distance and (distance == 0 or is_same_way) { return true }
+    }
+  }
+
+  false
+}
+
+// Returns the green's row on a card, with single spaces and no compass point.
+fn ModelGreen.row(self, number: Int, day: Day) -> Text {
+  var at = 0
+  for _ in 0..day {
+    at = if at + 1 == @holes.size { 0 } else { at + 1 }
+  }
+
+  hole = @holes[at]
+  degrees = [hole.angle, @reference, (@reference + hole.angle) % 12].map(step => "{step * 30}°")
+  "{number} {at + 1} of {@holes.size} {hole.distance} ft {degrees.join(" ")}"
+}
+
+test "the cards and the errors agree with the model" (greens: FewGreens, day: Day) with scenarios {
+  var lines: List<Text> = ["start 2027-04-01", "units feet"]
+  var rows = List<Text>(), errors = List<Text>()
+  for at, green in greens {
+    number = at + 1
+    lines.push("green {number}")
+    for hole in green.holes {
+      lines.push("hole {hole.distance} angle {hole.angle * 30}")
+      if green.zones.any(zone => zone.holds(hole, green.reference)) {
+        errors.push("pins: course.txt: line {lines.size}: green {number}")
+      }
+    }
+
+    for zone in green.zones { lines.push(zone.line()) }
+    lines.push("reference {green.reference * 30}")
+    rows.push(green.row(number, day))
+  }
+
+  text = lines.join("\n")
+  scenarios.run(main.main, autostart: false, files: [("course.txt", text.bytes)], () => {
+    ran = run_command("print course.txt 2027-04-{(day + 1).zero_pad(2)}")
+    expect ran.stderr.lines().map(line => Text(line.cut_text(": the hole at").0)) == errors
+    if errors.is_empty() {
+      printed = ran.stdout.lines().filter(line => line.contains("°"))
+      expect printed.map(line => line.words().list()[..9].join(" ")) == rows
+      expect ran.exit_code == 0
+    } else {
+      expect ran.exit_code == 1 and ran.stdout == ""
+    }
+  })
+}
