@@ -1,0 +1,27 @@
+#!/bin/sh
+# Runs a file far larger than any real course's through the built program, $PROGRAM.
+set -eu
+
+awk 'BEGIN {
+  print "start 2027-01-01"; print "units feet"
+  for (green = 1; green <= 200; green++) {
+    print "green " green; print "reference " green
+    for (zone = 0; zone < 50; zone++) print "steep " zone ".25 to " zone ".75 bearing 300 to 60"
+    for (hole = 0; hole < 365; hole++) print "hole " hole % 50 " angle " hole % 360
+  }
+}' > large.txt
+
+test "$("$PROGRAM" check large.txt)" = \
+  '200 greens, 73,000 positions and 10,000 steep zones. No hole is on steep ground.'
+
+"$PROGRAM" print large.txt 2027-01-01 --days 3650 > cards
+test "$(grep -c '^Hole placements' cards)" = 3650
+test "$(grep -c '365 of 365' cards)" = 2000
+
+# A steep hole on the very last line is still found.
+echo 'hole 49.75 angle 220' >> large.txt
+code=0
+"$PROGRAM" print large.txt 2027-01-01 > cards 2> errors || code=$?
+test "$code" = 1
+test ! -s cards
+grep -q 'line 83403: green 200: ' errors
