@@ -1,14 +1,16 @@
 // Compares the whole command with a model that's written from the spec and calls none of its code.
 // Directions are steps of 30 degrees and distances are small, so that holes often land on an edge.
 import server/scenarios { run_command }
+import ./course
 import ./main
+import ./plan
 
 type Step = Int where 0 <= it <= 12
 type Reach = Int where 0 <= it <= 4
 type Width = Int where 1 <= it <= 12
 type Day = Int where 0 <= it <= 29
 
-data ModelZone { near: Reach, depth: Reach, first: Step, width: Width }
+data ModelZone { near: Reach, depth: Reach, first: Step, width: Width, ends_at_360: Bool }
 data ModelHole { distance: Reach, angle: Step }
 
 type FewZones = List<ModelZone> where it.size <= 2
@@ -19,12 +21,9 @@ data ModelGreen { reference: Step, zones: FewZones, holes: FewHoles }
 type FewGreens = List<ModelGreen> where 1 <= it.size <= 3
 
 fn ModelZone.line(self) -> Text {
-  bearings = if @width == 12 {
-    "0 to 360"
-  } else {
-    "{@first * 30} to {(@first + @width) % 12 * 30}"
-  }
-
+  step = (@first + @width) % 12
+  last = if step == 0 and @ends_at_360 { 360 } else { step * 30 }
+  bearings = if @width == 12 { "0 to 360" } else { "{@first * 30} to {last}" }
   "steep {@near} to {@near + @depth} bearing {bearings}"
 }
 
@@ -82,4 +81,27 @@ test "the cards and the errors agree with the model" (greens: FewGreens, day: Da
       expect ran.exit_code == 1 and ran.stdout == ""
     }
   })
+}
+
+// Random files seldom put a hole on one particular edge, so this tries every zone and direction.
+test "a hole is refused exactly when the model finds it in the zone" {
+  zone = ModelZone {
+    near: 1,
+    depth: 1,
+    first: each(0..=12),
+    width: each(1..=12),
+    ends_at_360: each(false, true),
+  }
+
+  for reference in [0, 5, 12] {
+    for angle in 0..=12 {
+      text = "start 2027-04-01\nunits feet\ngreen 1\nreference {reference * 30}\n{zone.line()}\nhole 2 angle {angle * 30}"
+      expect is_refused(plan.parse(text)) == zone.holds(ModelHole { distance: 2, angle }, reference)
+    }
+  }
+}
+
+fn is_refused(written: plan.Plan) -> Bool {
+  _ = course.check(written) catch course.Rejected(_) { return true }
+  false
 }
