@@ -1,6 +1,6 @@
 # Distances are from each green's center marker.
 course Heron Point
-start 2027-04-01  # every green uses its first hole on this day
+start 2026-04-06  # every green uses its first hole on this day
 units yards
 
 green 1

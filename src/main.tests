@@ -102,9 +102,9 @@ test "a steep hole stops every card, even for a day that doesn't use it" with sc
 
 test "one bad date stops every card" with scenarios {
   with_tool(() => {
-    expect run_command("print heron.txt 2027-04-01 2027-03-31") == CommandResult {
+    expect run_command("print heron.txt 2027-04-01 2026-04-05") == CommandResult {
       exit_code: 2,
-      stderr: "pins: 2027-03-31 is before the rotation starts, on 2027-04-01\n",
+      stderr: "pins: 2026-04-05 is before the rotation starts, on 2026-04-06\n",
     }
 
     expect run_command("print heron.txt 9999-12-31 --days 2")
