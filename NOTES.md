@@ -17,3 +17,19 @@
 5. A hole on safe ground is never refused as steep.
 6. A card shows every green once, and each green moves on to its next position every day.
 7. No line of the file is skipped or rounded without a word. What can't be read exactly is an error.
+
+## Other rules
+- Reading stops at the first line that can't be read. Once all of them can, every steep hole,
+  missing reference and green without holes is listed at once.
+- A hole that's in several zones gets one error, which names the first of them.
+- A green without a reference is an error even if it has no zones. The error gives its `green` line.
+- A zone whose two bearings are the same, or are `360 to 0`, is refused, since it could mean one
+  direction or all of them. So is one that gives its farther distance first.
+- A green's number, its reference, and each line before the first green may be given only once.
+- Within a green, only the order of the holes matters.
+- Greens are printed in the file's order, and cards in the order that they were asked for, with a
+  line to cut along between them. `--days` counts from each date. One bad date stops every card.
+- A green may have a single hole or repeat a position, though its hole then doesn't move.
+- The file is UTF-8, and its keywords are in lower case. A control character other than a tab, or a
+  text direction mark, is refused even in a comment, where it could hide a zone.
+- Today's date isn't guessed: with no date and an unknown time zone, the exit code is 2.
