@@ -33,6 +33,10 @@ spec fn is_sound(green: GreenPlan) -> Bool {
   }
 }
 
+spec fn steep_lines(holes: [Hole], reference: Degrees, zones: [Steep]) -> [Int] {
+  holes.filter(hole => zones.any(steep => is_steep(hole, reference, steep))).map(hole => hole.line)
+}
+
 spec fn is_as_written(green: Green, written: GreenPlan) -> Bool {
   green.number == written.number
     and written.reference == green.reference
@@ -66,9 +70,10 @@ pub fn check(plan: Plan) -> Course fails Rejected {
 fn faults_of(green: GreenPlan) -> List<Fault> {
   claim result.is_empty() == is_sound(green)
   claim every fault in result { fault.green == green.number }
-  claim if green.reference is none {
-    result.has(Fault { green: green.number, line: green.line, problem: :no_reference })
-  }
+  claim (green.reference is none)
+    == result.has(Fault { green: green.number, line: green.line, problem: :no_reference })
+  claim green.holes.is_empty()
+    == result.has(Fault { green: green.number, line: green.line, problem: :no_holes })
 
   // A steep hole's line is named, and no other hole is called steep.
   claim if green.reference is some(reference) {
@@ -91,6 +96,20 @@ fn faults_of(green: GreenPlan) -> List<Fault> {
     }
   }
 
+  // The error gives the hole's true compass bearing, and the first of the zones that it's in.
+  claim every fault in result {
+    if fault.problem is :too_steep(hole, bearing, steep) and green.reference is some(reference) {
+      bearing.units == (reference.units + hole.angle.units) % 36_000
+        and green.zones.find_where(zone => is_steep(hole, reference, zone)) is some(first)
+        and steep == green.zones[first]
+    }
+  }
+
+  // A steep hole gets one error, however many zones it's in, and they come in the file's order.
+  claim if green.reference is some(reference) and green.holes.size > 0 {
+    result.map(fault => fault.line) == steep_lines(green.holes, reference, green.zones)
+  }
+
   var faults = List<Fault>()
   if green.holes.is_empty() {
     faults.push(Fault { green: green.number, line: green.line, problem: :no_holes })
@@ -101,7 +120,11 @@ fn faults_of(green: GreenPlan) -> List<Fault> {
     return faults
   }
 
-  for hole in green.holes {
+  for at, hole in green.holes {
+    invariant if green.holes.size > 0 {
+      faults.map(fault => fault.line) == steep_lines(green.holes[..at], reference, green.zones)
+    }
+
     bearing = compass_bearing(reference, hole.angle)
     steep = green.zones.first_where(each_zone => each_zone.zone.covers(hole.distance, bearing))
       else continue

@@ -64,3 +64,25 @@ test "every fault is reported, wherever the zones and the reference are written"
     `line 10: green 2: no holes; add one on a line like "hole 5.5 angle 90"`,
   ]
 }
+
+test "a hole in several zones gets one error, which names the first of them" {
+  greens = """
+    green 1
+      reference 0
+      steep 4 to 9 bearing 100 to 120
+      steep 4 to 9 bearing 340 to 20
+      steep 5 to 5 bearing 10 to 11
+      steep 0 to 20 bearing 0 to 360
+      hole 5 angle 10
+    """
+  expect errors(greens) == [
+    "line 9: green 1: the hole at distance 5, compass bearing 10, is in or on the edge of the steep zone on line 6",
+  ]
+}
+
+test "a green with no holes and no reference gets both errors" {
+  expect errors("green 1") == [
+    `line 3: green 1: no holes; add one on a line like "hole 5.5 angle 90"`,
+    `line 3: green 1: no reference; add its compass bearing on a line like "reference 350"`,
+  ]
+}
