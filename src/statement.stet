@@ -1,5 +1,6 @@
 // Reads one line of a rotation file.
 import time { Date }
+import ./grammar
 import ./ground { Degrees, Distance, Number, Zone }
 
 pub table Unit | symbol: Str {
@@ -30,8 +31,25 @@ table Keyword | example: Str {
   hole        | "hole 5.5 angle 90"
 }
 
+// The statement has just the values that are written on the line.
+pub spec fn is_what_it_says(parsed: Statement?, line: Str) -> Bool {
+  match parsed {
+    none => grammar.words_on(line).is_empty()
+    some(:heading(:course(_))) => grammar.is_name_line(line)
+    some(:heading(:start(date))) => grammar.start_on(line) == date
+    some(:heading(:units(unit))) => grammar.unit_on(line) == unit
+    some(:green(number)) => grammar.green_on(line) == number
+    some(:detail(:reference(bearing))) => grammar.reference_on(line) == bearing
+    some(:detail(:steep(zone))) => grammar.zone_on(line) == zone
+    some(:detail(:hole(distance, angle))) => grammar.hole_on(line) == (distance, angle)
+  }
+}
+
 // Returns none for a line that's blank or only a comment.
 pub fn parse(line: Str) -> Statement? {
+  claim succeeds == grammar.is_readable(line)
+  claim if succeeds { is_what_it_says(result, line) }
+
   // An editor may show a lone CR as a line break, and a comment would then swallow the next zone.
   if line.char_list().any(c => c != '\t' and c.is_unsafe_to_print()) {
     fail BadLine { reason: "the line has a control character in it" }
@@ -74,9 +92,22 @@ fn parse_green_number(word: Str) -> Int {
   word.parse_digits(10) else fail expected("a green's number", word)
 }
 
-// Accepts only digits and a point, where `Number.read` would also take a sign or an exponent.
+// Accepts only digits and a point, and never rounds.
 fn parse_number(word: Str) -> Number? {
-  if word.bytes.all(byte => byte.is_digit() or byte == '.') { Number.read(word) } else { none }
+  claim if result is some(number) { grammar.hundredths_in(word) == number.units }
+  claim if grammar.hundredths_in(word) is some(units) and units <= Int.max_value() {
+    result is not none
+  }
+
+  (whole, after_point) = word.cut('.')
+  decimals = after_point else ""
+  if whole.is_empty() and decimals.is_empty() { return none }
+  if decimals.size > 2 and decimals.bytes[2..].any(byte => byte != '0') { return none }
+
+  ones = if whole.is_empty() { 0 } else { try whole.parse_digits(10) }
+  tenths = try (decimals.get(0) else '0').to_digit(10)
+  hundredths = try (decimals.get(1) else '0').to_digit(10)
+  Number.units(try ones.checked_mul(100)?.checked_add(10 * Int(tenths) + Int(hundredths)))
 }
 
 fn parse_distance(word: Str) -> Distance {

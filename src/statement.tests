@@ -69,3 +69,32 @@ test "a comment can't hide a zone behind an odd line break" {
   expect refusal("# the bank{line_break}steep 4 to 9 bearing 10 to 20")
     == "the line has a control character in it"
 }
+
+test "every short word is read as std reads it, unless it has a sign or an exponent" {
+  pieces: List<Text> = ["", "0", "1", "9", ".", "-", "e"]
+  start = each(pieces) + each(pieces) + each(pieces)
+  for end in pieces.flat_map(first => pieces.map(second => first + second)) {
+    word = start + end
+    expect parse_number(word)
+      == if word.has('-') or word.has('e') { none } else { Number.read(word) }
+  }
+}
+
+test "the largest number is read, and the next one is refused" {
+  expect parse_number("92233720368547758.07") == Number.units(Int.max_value())
+  expect parse_number(each("92233720368547758.08", "92233720368547759")) is none
+}
+
+test "a zone's four edges are read exactly" (
+  near: Distance,
+  far: Distance,
+  first: ground.Bearing,
+  last: ground.Bearing,
+) {
+  if first == last { return }
+  zone = Zone { near: min(near, far), far: max(near, far), first, last }
+  expect parse("steep {zone.near} to {zone.far} bearing {first} to {last}") == :detail(:steep(zone))
+}
+
+expect parse("steep 4.5 to 4.5 bearing 339.75 to 020.5")
+  == :detail(:steep(Zone { near: 4.5, far: 4.5, first: 339.75, last: 20.5 }))
