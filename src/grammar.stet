@@ -78,7 +78,10 @@ pub spec fn hole_on(line: Str) -> (Distance, Degrees)? {
   (try distance_in(distance), try degrees_in(angle))
 }
 
-pub spec fn is_name_line(line: Str) -> Bool { words_on(line) is ["course", _, ..] }
+// A `#` in the course's name doesn't begin a comment.
+pub spec fn is_name_line(line: Str) -> Bool {
+  words_on(line) is ["course", ..] and line.word_list() is ["course", _, ..]
+}
 
 pub spec fn is_heading(line: Str) -> Bool {
   is_name_line(line) or start_on(line) is not none or unit_on(line) is not none

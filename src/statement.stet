@@ -63,7 +63,8 @@ pub fn parse(line: Str) -> Statement? {
 
   match words[..] {
     // The name is the whole rest of the line, since courses have names such as "Pinehurst #2".
-    ["course", _, ..] => :heading(:course(line.words().list()[1..].join(" ")))
+    ["course", ..] if line.words().list() is ["course", _, ..] =>
+      :heading(:course(line.words().list()[1..].join(" ")))
     ["start", date] => :heading(:start(parse_date(date)))
     ["units", unit] => :heading(:units(parse_unit(unit)))
     ["green", number] => :green(parse_green_number(number))

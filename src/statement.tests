@@ -20,6 +20,8 @@ test "spacing and comments don't matter" {
 }
 
 expect parse("course Pinehurst #2") == :heading(:course("Pinehurst #2"))
+expect parse("course #2 at Pinehurst") == :heading(:course("#2 at Pinehurst"))
+expect refusal("course#2 at Pinehurst") == `expected a line like "course Heron Point"`
 
 test "every distance and angle is read exactly" (distance: Distance, angle: Degrees) {
   expect parse("hole {distance} angle {angle}") == :detail(:hole(distance, angle))
