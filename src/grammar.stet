@@ -2,6 +2,7 @@
 // none of the code that reads the file, so that one slip can't change both.
 import time { Date }
 import ./ground { Degrees, Distance, Number, Zone }
+import ./plan { GreenPlan, Hole, Steep }
 import ./statement { Unit }
 
 // The words of a line, without its comment.
@@ -98,4 +99,64 @@ pub spec fn is_readable(line: Str) -> Bool {
       or is_heading(line)
       or green_on(line) is not none
       or is_detail(line))
+}
+
+// The rest is about a whole file. A line's number is one more than its index in `lines`.
+
+// The zones on the lines after line `after`, as far as line `end`.
+pub spec fn zones_between(lines: [Str], after: Int, end: Int) -> [Steep] {
+  decreases end
+
+  if not (0 <= after < end <= lines.size and end <= Int.max_value()) { return [] }
+  earlier = zones_between(lines, after, end - 1)
+  if zone_on(lines[end - 1]) is some(zone) {
+    earlier + [Steep { line: end, zone }]
+  } else {
+    earlier
+  }
+}
+
+// The holes on those lines, in order.
+pub spec fn holes_between(lines: [Str], after: Int, end: Int) -> [Hole] {
+  decreases end
+
+  if not (0 <= after < end <= lines.size and end <= Int.max_value()) { return [] }
+  earlier = holes_between(lines, after, end - 1)
+  (distance, angle) = hole_on(lines[end - 1]) else return earlier
+  earlier + [Hole { line: end, distance, angle }]
+}
+
+pub spec fn references_between(lines: [Str], after: Int, end: Int) -> [Degrees] {
+  decreases end
+
+  if not (0 <= after < end <= lines.size) { return [] }
+  earlier = references_between(lines, after, end - 1)
+  if reference_on(lines[end - 1]) is some(bearing) { earlier + [bearing] } else { earlier }
+}
+
+// The green has all that's written from its `green` line to line `end`, and nothing else.
+pub spec fn is_green_through(green: GreenPlan, lines: [Str], end: Int) -> Bool {
+  1 <= green.line <= end <= lines.size
+    and green_on(lines[green.line - 1]) == green.number
+    and (every at in green.line..end { green_on(lines[at]) is none and not is_heading(lines[at]) })
+    and green.zones == zones_between(lines, green.line, end)
+    and green.holes == holes_between(lines, green.line, end)
+    and references_between(lines, green.line, end)
+      == if green.reference is some(bearing) { [bearing] } else { [] }
+}
+
+// The last line before the green at this index, or `end` if there's no such green.
+pub spec fn line_before(greens: [GreenPlan], at: Int, end: Int) -> Int {
+  if greens.get(at) is some(green) { green.line - 1 } else { end }
+}
+
+// These are the greens of the first `end` lines. Each runs up to the next, so no line is left out.
+pub spec fn are_greens_through(greens: [GreenPlan], lines: [Str], end: Int) -> Bool {
+  line_before(greens, 0, end) <= end <= lines.size
+    and (every at in 0..line_before(greens, 0, end) {
+      green_on(lines[at]) is none and not is_detail(lines[at])
+    })
+    and every at, green in greens {
+      is_green_through(green, lines, line_before(greens, at + 1, end))
+    }
 }

@@ -1,5 +1,6 @@
 // Reads a rotation file as it's written. Whether its holes are safe is left to the course module.
 import time { Date }
+import ./grammar
 import ./ground { Degrees, Distance, Zone }
 import ./statement { BadLine, Detail, Heading, Unit }
 
@@ -32,11 +33,38 @@ pub Mistake is Shown {
   }
 }
 
+// No two greens have the same number.
+pub spec fn are_distinct(greens: [GreenPlan]) -> Bool {
+  every at, green in greens {
+    every earlier in 0..at { greens[earlier].number != green.number }
+  }
+}
+
 // Stops at the first mistake, since after a misspelled `green`, the lines that follow would be
 // blamed on the wrong green.
 pub fn parse(text: Str) -> Plan fails Mistake {
+  spec file = text.lines()
+  claim if succeeds { grammar.are_greens_through(result.greens, file, file.size) }
+  claim if succeeds { are_distinct(result.greens) }
+  claim if succeeds {
+    (any line in file { grammar.start_on(line) == result.header.start })
+      and any line in file { grammar.unit_on(line) == result.header.unit }
+  }
+
+  lines = text.lines()
   var draft = Draft {}
-  for index, line in text.lines() {
+  for index, line in lines {
+    invariant grammar.are_greens_through(draft.greens, lines, index)
+    invariant are_distinct(draft.greens)
+    invariant every green in draft.greens { draft.line_by_green.has(green.number) }
+    invariant if draft.start is some(start) {
+      any at in 0..index { grammar.start_on(lines[at]) == start }
+    }
+
+    invariant if draft.unit is some(unit) {
+      any at in 0..index { grammar.unit_on(lines[at]) == unit }
+    }
+
     draft.add(index + 1, line) catch e {
       fail Mistake { line: index + 1, green: draft.green_of(line), reason: e.reason }
     }

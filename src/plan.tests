@@ -73,3 +73,17 @@ test "the start date, the unit and a green are needed" {
   expect mistake_in("start 2027-04-01\ngreen 1")
     == `a line like "units yards" is needed before the first green`
 }
+
+test "every zone and hole is kept, however thin it is or like an earlier one" {
+  green = parse("""
+    {headings}green 1
+    steep 4 to 9 bearing 10 to 20
+    steep 4 to 9 bearing 10 to 90
+    steep 4 to 9 bearing 10 to 90
+    steep 4.5 to 4.5 bearing 100 to 110
+    hole 1 angle 2
+    hole 1 angle 2
+    """).greens[0]
+  expect green.zones.map(steep => steep.line) == [4, 5, 6, 7]
+  expect green.holes.map(hole => hole.line) == [8, 9]
+}
