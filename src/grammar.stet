@@ -37,11 +37,13 @@ pub spec fn degrees_in(word: [u8]) -> Degrees? {
 }
 
 pub spec fn start_on(line: Str) -> Date? {
+  opaque
   ["start", date] = words_on(line) else return none
   time.parsed_date(date)
 }
 
 pub spec fn unit_on(line: Str) -> Unit? {
+  opaque
   match words_on(line) {
     ["units", "yards"] => :yards
     ["units", "feet"] => :feet
@@ -52,16 +54,19 @@ pub spec fn unit_on(line: Str) -> Unit? {
 }
 
 pub spec fn green_on(line: Str) -> Int? {
+  opaque
   ["green", number] = words_on(line) else return none
   number.parse_digits(10)
 }
 
 pub spec fn reference_on(line: Str) -> Degrees? {
+  opaque
   ["reference", bearing] = words_on(line) else return none
   degrees_in(bearing)
 }
 
 pub spec fn zone_on(line: Str) -> Zone? {
+  opaque
   ["steep", near, "to", far, "bearing", first, "to", last] = words_on(line) else return none
   zone = Zone {
     near: try distance_in(near),
@@ -75,12 +80,14 @@ pub spec fn zone_on(line: Str) -> Zone? {
 }
 
 pub spec fn hole_on(line: Str) -> (Distance, Degrees)? {
+  opaque
   ["hole", distance, "angle", angle] = words_on(line) else return none
   (try distance_in(distance), try degrees_in(angle))
 }
 
 // A `#` in the course's name doesn't begin a comment.
 pub spec fn is_name_line(line: Str) -> Bool {
+  opaque
   words_on(line) is ["course", ..] and line.word_list() is ["course", _, ..]
 }
 
@@ -99,6 +106,19 @@ pub spec fn is_readable(line: Str) -> Bool {
       or is_heading(line)
       or green_on(line) is not none
       or is_detail(line))
+}
+
+// No line can be read in two ways.
+pub proof fn has_one_meaning(line: Str) {
+  claim Int(words_on(line).is_empty())
+      + Int(is_name_line(line))
+      + Int(start_on(line) is not none)
+      + Int(unit_on(line) is not none)
+      + Int(green_on(line) is not none)
+      + Int(reference_on(line) is not none)
+      + Int(zone_on(line) is not none)
+      + Int(hole_on(line) is not none)
+    <= 1
 }
 
 // The rest is about a whole file. A line's number is one more than its index in `lines`.
@@ -159,4 +179,43 @@ pub spec fn are_greens_through(greens: [GreenPlan], lines: [Str], end: Int) -> B
     and every at, green in greens {
       is_green_through(green, lines, line_before(greens, at + 1, end))
     }
+}
+
+// The line at this index is readable, is in the right part of the file, and repeats nothing that
+// may be given only once.
+pub spec fn is_in_place(lines: [Str], at: Int) -> Bool {
+  line = lines.get(at) else return false
+  is_readable(line)
+    and (if is_heading(line) {
+      every k in 0..at { green_on(lines[k]) is none }
+    })
+    and (if is_detail(line) {
+      any k in 0..at { green_on(lines[k]) is not none }
+    })
+    and every k in 0..at { not repeats(lines, k, at) }
+}
+
+spec fn repeats(lines: [Str], earlier: Int, later: Int) -> Bool {
+  require 0 <= earlier < later < lines.size
+
+  (a, b) = (lines[earlier], lines[later])
+  (is_name_line(a) and is_name_line(b))
+    or (start_on(a) is not none and start_on(b) is not none)
+    or (unit_on(a) is not none and unit_on(b) is not none)
+    or (green_on(a) is not none and green_on(a) == green_on(b))
+    or (reference_on(a) is not none
+      and reference_on(b) is not none
+      and no_green_between(lines, earlier, later))
+}
+
+// No green begins from the index `from` up to the index `to`.
+pub spec fn no_green_between(lines: [Str], from: Int, to: Int) -> Bool {
+  0 <= from <= to <= lines.size and every at in from..to { green_on(lines[at]) is none }
+}
+
+pub spec fn is_well_formed(lines: [Str]) -> Bool {
+  (every at in 0..lines.size { is_in_place(lines, at) })
+    and (any line in lines { start_on(line) is not none })
+    and (any line in lines { unit_on(line) is not none })
+    and any line in lines { green_on(line) is not none }
 }

@@ -44,6 +44,7 @@ pub spec fn are_distinct(greens: [GreenPlan]) -> Bool {
 // blamed on the wrong green.
 pub fn parse(text: Str) -> Plan fails Mistake {
   spec file = text.lines()
+  claim succeeds == grammar.is_well_formed(file)
   claim if succeeds { grammar.are_greens_through(result.greens, file, file.size) }
   claim if succeeds { are_distinct(result.greens) }
   claim if succeeds {
@@ -51,20 +52,27 @@ pub fn parse(text: Str) -> Plan fails Mistake {
       and any line in file { grammar.unit_on(line) == result.header.unit }
   }
 
+  // The line that's named is the first one that's wrong.
+  claim if fails Mistake { line: some(named), .. } {
+    1 <= named <= file.size
+      and not grammar.is_in_place(file, named - 1)
+      and every at in 0..named - 1 { grammar.is_in_place(file, at) }
+  }
+
+  claim if fails Mistake { line: none, .. } {
+    every at in 0..file.size { grammar.is_in_place(file, at) }
+  }
+
   lines = text.lines()
   var draft = Draft {}
   for index, line in lines {
+    invariant every at in 0..index { grammar.is_in_place(lines, at) }
     invariant grammar.are_greens_through(draft.greens, lines, index)
     invariant are_distinct(draft.greens)
-    invariant every green in draft.greens { draft.line_by_green.has(green.number) }
-    invariant if draft.start is some(start) {
-      any at in 0..index { grammar.start_on(lines[at]) == start }
-    }
+    invariant draft.has_the_headings(lines, index)
+    invariant draft.knows_what_would_repeat(lines, index)
 
-    invariant if draft.unit is some(unit) {
-      any at in 0..index { grammar.unit_on(lines[at]) == unit }
-    }
-
+    proof grammar.has_one_meaning(line)
     draft.add(index + 1, line) catch e {
       fail Mistake { line: index + 1, green: draft.green_of(line), reason: e.reason }
     }
@@ -87,6 +95,34 @@ type Draft {
   unit: Unit? = none,
   greens: List<GreenPlan> = [],
   line_by_green: Map<Int, Int> = Map(),
+}
+
+// The draft has the headings that are among the first `count` lines, and no others.
+spec fn Draft.has_the_headings(self, lines: [Str], count: Int) -> Bool {
+  require 0 <= count <= lines.size
+
+  (@name is not none) == (any at in 0..count { grammar.is_name_line(lines[at]) })
+    and (@start is none) == (every at in 0..count { grammar.start_on(lines[at]) is none })
+    and (@unit is none) == (every at in 0..count { grammar.unit_on(lines[at]) is none })
+    and (@start is none or any at in 0..count { grammar.start_on(lines[at]) == @start })
+    and (@unit is none or any at in 0..count { grammar.unit_on(lines[at]) == @unit })
+}
+
+// After `count` lines, the draft can tell whether a green's number or reference would be a repeat.
+spec fn Draft.knows_what_would_repeat(self, lines: [Str], count: Int) -> Bool {
+  require 0 <= count <= lines.size
+
+  (every green in @greens { @line_by_green.has(green.number) })
+    and (every at in 0..count {
+      if grammar.green_on(lines[at]) is some(number) { @line_by_green.has(number) }
+    })
+    and (every number, line in @line_by_green {
+      1 <= line <= count and grammar.green_on(lines[line - 1]) == number
+    })
+    and if @greens.last() is some(green) and green.line >= 0 {
+      (green.reference is not none)
+        == any at in green.line..count { grammar.reference_on(lines[at]) is not none }
+    }
 }
 
 // Returns the green that a new line belongs to. One that begins a green isn't part of the last.
