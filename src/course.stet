@@ -44,6 +44,22 @@ spec fn is_as_written(green: Green, written: GreenPlan) -> Bool {
     and green.holes == written.holes
 }
 
+// The faults name this green's missing reference, or else each of its steep holes.
+pub spec fn is_reported(green: GreenPlan, faults: [Fault]) -> Bool {
+  reference = green.reference
+    else return faults.has(Fault { green: green.number, line: green.line, problem: :no_reference })
+
+  every hole in green.holes {
+    if any steep in green.zones { is_steep(hole, reference, steep) } {
+      any fault in faults {
+        fault.green == green.number
+          and fault.line == hole.line
+          and fault.problem is :too_steep(_, _, _)
+      }
+    }
+  }
+}
+
 // Fails with the faults of every green, so that they can all be mended at once.
 pub fn check(plan: Plan) -> Course fails Rejected {
   claim succeeds == every green in plan.greens { is_sound(green) }
@@ -54,6 +70,9 @@ pub fn check(plan: Plan) -> Course fails Rejected {
   }
 
   claim if fails Rejected { faults: reported } { reported == plan.greens.flat_map(faults_of) }
+  claim if fails Rejected { faults: reported } {
+    every green in plan.greens { is_reported(green, reported) }
+  }
 
   faults = plan.greens.flat_map(faults_of)
   if not faults.is_empty() { fail Rejected { faults } }

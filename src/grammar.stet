@@ -219,3 +219,11 @@ pub spec fn is_well_formed(lines: [Str]) -> Bool {
     and (any line in lines { unit_on(line) is not none })
     and any line in lines { green_on(line) is not none }
 }
+
+// The lines after the index `green_at` and before the index `end` are all of one green's.
+pub spec fn is_section(lines: [Str], green_at: Int, end: Int) -> Bool {
+  0 <= green_at
+    and no_green_between(lines, green_at + 1, end)
+    and green_on(lines[green_at]) is not none
+    and (end == lines.size or green_on(lines[end]) is not none)
+}

@@ -1,0 +1,127 @@
+// What must never happen to the crew, stated from the file's text with nothing in between. In each
+// rule, one green's lines run from the index `green_at` up to the index `end`.
+import time { Date }
+import ./course { Rejected }
+import ./grammar { green_on, hole_on, is_section, reference_on, zone_on }
+import ./ground { touches }
+import ./plan { GreenPlan, Hole, Steep }
+import ./rotation
+
+// No pin is in or on a zone that's written anywhere under its green.
+pub proof fn no_pin_is_on_steep_ground(
+  text: Str,
+  date: Date,
+  green_at: Size,
+  end: Size,
+  zone_at: Size,
+) {
+  spec lines = text.lines()
+  claim if is_section(lines, green_at, end)
+      and green_at < zone_at < end
+      and zone_on(lines[zone_at]) is some(zone)
+      and plan.parse(text) returns written
+      and course.check(written) returns checked
+      and date.day_number() >= checked.header.start.day_number()
+      and rotation.pins_on(checked, date) returns pins {
+    every pin in pins {
+      if green_on(lines[green_at]) == pin.green {
+        not touches(zone, pin.distance, pin.bearing.units)
+      }
+    }
+  }
+
+  if plan.parse(text) returns written and is_section(lines, green_at, end) {
+    section_is_a_green(written.greens, lines, green_at, end, 0)
+    line_is_kept(lines, green_at + 1, end, zone_at)
+  }
+}
+
+// A steep hole stops the cards, and the error names its green and its line.
+pub proof fn a_steep_hole_is_named(
+  text: Str,
+  green_at: Size,
+  end: Size,
+  reference_at: Size,
+  zone_at: Size,
+  hole_at: Size,
+) {
+  spec lines = text.lines()
+  claim if is_section(lines, green_at, end)
+      and green_at < reference_at < end
+      and green_at < zone_at < end
+      and green_at < hole_at < end
+      and reference_on(lines[reference_at]) is some(reference)
+      and zone_on(lines[zone_at]) is some(zone)
+      and hole_on(lines[hole_at]) is some((distance, angle))
+      and touches(zone, distance, reference.units + angle.units)
+      and plan.parse(text) returns written {
+    course.check(written) fails Rejected { faults } and any fault in faults {
+      green_on(lines[green_at]) == fault.green
+        and fault.line == hole_at + 1
+        and fault.problem is :too_steep(_, _, _)
+    }
+  }
+
+  if plan.parse(text) returns written and is_section(lines, green_at, end) {
+    section_is_a_green(written.greens, lines, green_at, end, 0)
+    line_is_kept(lines, green_at + 1, end, reference_at)
+    line_is_kept(lines, green_at + 1, end, zone_at)
+    line_is_kept(lines, green_at + 1, end, hole_at)
+  }
+}
+
+// A green without a reference line stops the cards, whatever the other greens have.
+pub proof fn a_reference_is_never_guessed(text: Str, green_at: Size, end: Size) {
+  spec lines = text.lines()
+  claim if is_section(lines, green_at, end)
+      and (every at in green_at..end { reference_on(lines[at]) is none })
+      and plan.parse(text) returns written {
+    course.check(written) fails Rejected { faults } and any fault in faults {
+      green_on(lines[green_at]) == fault.green
+        and fault.line == green_at + 1
+        and fault.problem is :no_reference
+    }
+  }
+
+  if plan.parse(text) returns written and is_section(lines, green_at, end) {
+    section_is_a_green(written.greens, lines, green_at, end, 0)
+    no_reference_is_invented(lines, green_at + 1, end)
+  }
+}
+
+// Looks for the section's green among those from the index `from` on.
+proof fn section_is_a_green(greens: [GreenPlan], lines: [Str], green_at: Int, end: Int, from: Int) {
+  require grammar.are_greens_through(greens, lines, lines.size)
+  require is_section(lines, green_at, end)
+  require 0 <= from <= greens.size and grammar.line_before(greens, from, lines.size) <= green_at
+  decreases greens.size - from
+  claim any green in greens {
+    green.line == green_at + 1 and grammar.is_green_through(green, lines, end)
+  }
+
+  if grammar.line_before(greens, from + 1, lines.size) <= green_at {
+    section_is_a_green(greens, lines, green_at, end, from + 1)
+  }
+}
+
+proof fn line_is_kept(lines: [Str], after: Int, end: Int, at: Size) {
+  require 0 <= after and end <= lines.size <= Int.max_value()
+  claim if after <= at < end and zone_on(lines[at]) is some(zone) {
+    grammar.zones_between(lines, after, end).has(Steep { line: at + 1, zone })
+  }
+
+  claim if after <= at < end and hole_on(lines[at]) is some((distance, angle)) {
+    grammar.holes_between(lines, after, end).has(Hole { line: at + 1, distance, angle })
+  }
+
+  claim if after <= at < end and reference_on(lines[at]) is some(reference) {
+    grammar.references_between(lines, after, end).has(reference)
+  }
+}
+
+proof fn no_reference_is_invented(lines: [Str], after: Int, end: Int) {
+  require 0 <= after and end <= lines.size
+  claim if every at in after..end { reference_on(lines[at]) is none } {
+    grammar.references_between(lines, after, end).is_empty()
+  }
+}
