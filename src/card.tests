@@ -38,3 +38,8 @@ test "the compass point is the nearest one" {
   bearings: List<Bearing> = [0, 22.49, 22.5, 90, 135, 180, 225, 270, 337.49, 337.5, 359.99]
   expect bearings.map(compass_point).join(" ") == "N N NE E SE S SW W NW N N"
 }
+
+test "each unit has its own symbol" {
+  (unit, symbol) = each(("yards", "yd"), ("feet", "ft"), ("meters", "m"), ("paces", "paces"))
+  expect first_card(greens.replace("meters", unit)).contains(" 5.5 {symbol} ")
+}

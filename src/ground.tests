@@ -33,3 +33,9 @@ test "the center marker touches a zone that reaches it, at any bearing" {
 }
 
 expect [short(0), short(5.5), short(0.05), short(100)] == ["0", "5.5", "0.05", "100"]
+
+test "every number of degrees is written exactly" {
+  for units in 0..=36_000 {
+    expect Number.read(short(Number.units(units))) == Number.units(units)
+  }
+}

@@ -23,7 +23,22 @@ Print is cli.Cli
 
 data BadFile { name: Text, mistakes: List<Mistake> }
 
+// The only cards are those that `run` has `print_cards` print.
+claim never uses card.render except [print_cards]
+claim never uses print_cards except [run]
+claim never uses Console.print except [print_cards, print_summary, cli.read, cli.report]
+
 fn load(file: cli.File) -> Course {
+  // The course comes from the whole text of this file, just as it was read.
+  claim if succeeds {
+    any io.read_text(path, _) returned text {
+      path == file.path()
+        and plan.parse(text) returns written
+        and course.check(written) returns checked
+        and result == checked
+    }
+  }
+
   text = io.read_text(file.path())
   written = plan.parse(text) catch mistake {
     fail BadFile { name: file.text(), mistakes: [mistake] }
@@ -38,6 +53,31 @@ fn load(file: cli.File) -> Course {
 fn today() -> Date { zone.local(system.time_zone()).to_local(Clock.now()).date }
 
 fn print_cards(checked: Course, given: [Date], days: DayCount) {
+  claim before dates.requested(firsts, count, start) {
+    count == days
+      and start == checked.header.start
+      and if given.is_empty() {
+        any today returned date { firsts == [date] }
+      } else {
+        firsts == given
+      }
+  }
+
+  // Each date gets its card, in order, and nothing else is printed but the lines to cut along.
+  claim before card.render(shown, date) {
+    shown == checked
+      and last dates.requested returned all
+      and all.get(card.render.calls.size) == date
+  }
+
+  claim before Console.print(text) { text == card.cut_line or last card.render returned text }
+  claim after card.render returned text { Console.print(text) called }
+  claim if succeeds {
+    last dates.requested returned all and card.render.calls.size == all.size
+  }
+
+  claim if fails { Console.print never called }
+
   firsts: List<Date> = if given.is_empty() { [today()] } else { copy given }
   requested = dates.requested(firsts, days, checked.header.start)
   for at, date in requested {
@@ -54,6 +94,19 @@ fn print_summary(checked: Course) {
 }
 
 fn run(command: Command) {
+  claim before print_cards(checked, given, days) {
+    command is :print(file, asked, options)
+      and load(file) returned checked
+      and given == asked
+      and days == options.days
+  }
+
+  claim before print_summary(checked) { command is :check(file) and load(file) returned checked }
+  claim if succeeds and command is :print(_, _, _) { print_cards.calls.size == 1 }
+
+  // Any mistake, in the file or in a date, stops every card.
+  claim if fails { Console.print never called }
+
   match command {
     :print(file, given, options) => print_cards(load(file), given, options.days)
     :check(file) => print_summary(load(file))

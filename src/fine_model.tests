@@ -1,0 +1,135 @@
+// Compares all that the command prints with a second model, which also calls none of its code. This
+// one counts in hundredths, and puts each hole on a corner of a zone or a hundredth away from it.
+import server/scenarios { run_command }
+import ./main
+
+const turn = 36_000
+
+type Length = Int where 0 <= it <= 2000
+type Direction = Int where 0 <= it <= 36_000
+type Width = Int where 1 <= it <= 36_000
+type Nudge = Int where -1 <= it <= 1
+type Day = Int where 0 <= it <= 27
+
+data FineZone { near: Length, depth: Length, first: Direction, width: Width }
+
+// `zone` picks one of the zones of the whole file, so it's often another green's.
+data Corner { zone: u8, is_far: Bool, is_last: Bool, outward: Nudge, clockwise: Nudge }
+
+type Zones = List<FineZone> where 1 <= it.size <= 3
+type Corners = List<Corner> where 1 <= it.size <= 3
+
+data FineGreen { number: u8, reference: Direction, zones: Zones, holes: Corners }
+
+type Greens = List<FineGreen> where 1 <= it.size <= 3
+
+// A place by its distance and its compass bearing.
+data Place { distance: Int, bearing: Int }
+
+fn written(hundredths: Int) -> Text {
+  (whole, tenth, last) = (hundredths / 100, hundredths / 10 % 10, hundredths % 10)
+  if last > 0 { "{whole}.{tenth}{last}" } else if tenth > 0 { "{whole}.{tenth}" } else { "{whole}" }
+}
+
+fn FineZone.line(self) -> Text {
+  bearings = if @width == turn {
+    "0 to 360"
+  } else {
+    "{written(@first)} to {written((@first + @width) % turn)}"
+  }
+
+  "steep {written(@near)} to {written(@near + @depth)} bearing {bearings}"
+}
+
+fn FineZone.holds(self, place: Place) -> Bool {
+  is_within_width = (place.bearing - @first).floor_mod(turn) <= @width
+  @near <= place.distance <= @near + @depth and (place.distance == 0 or is_within_width)
+}
+
+fn Corner.place(self, zones: [FineZone]) -> Place {
+  zone = zones[Int(@zone) % zones.size]
+  Place {
+    distance: max(zone.near + (if @is_far { zone.depth } else { 0 }) + @outward, 0),
+    bearing: (zone.first + (if @is_last { zone.width } else { 0 }) + @clockwise).floor_mod(turn),
+  }
+}
+
+const points: List<Text> = ["N", "NE", "E", "SE", "S", "SW", "W", "NW", "N"]
+
+fn nearest_point(bearing: Int) -> Text {
+  var at = 0
+  while bearing - at * 4500 >= 2250 { at += 1 }
+  points[at]
+}
+
+// A rotation file, with the errors that it should get, or else the rows of one day's card.
+data Expected { lines: List<Text>, errors: List<Text> = [], rows: List<Text> = [] }
+
+fn Expected.add(edit self, green: FineGreen, number: Int, all_zones: [FineZone], day: Day) {
+  @lines.append(["", "green {number}  # not hole 1 angle 2"])
+  first_zone_line = @lines.size + 1
+  for zone in green.zones { @lines.push(zone.line()) }
+  @lines.append(["# steep 0 to 99 bearing 0 to 360", "\treference {written(green.reference)}"])
+
+  for at, corner in green.holes {
+    place = corner.place(all_zones)
+    (distance, bearing) = (written(place.distance), written(place.bearing))
+    angle = written((place.bearing - green.reference).floor_mod(turn))
+    @lines.push("  hole {distance} angle {angle}")
+    if green.zones.find_where(zone => zone.holds(place)) is some(zone_at) {
+      @errors.push(
+        "pins: course.txt: line {@lines.size}: green {number}: the hole at distance {distance}, compass bearing {bearing}, is in or on the edge of the steep zone on line {first_zone_line + zone_at}"
+      )
+    }
+
+    if at == day % green.holes.size {
+      degrees = "{angle}° {written(green.reference)}° {bearing}° {nearest_point(place.bearing)}"
+      @rows.push("{number} {at + 1} of {green.holes.size} {distance} m {degrees}")
+    }
+  }
+}
+
+fn expect_agreement(greens: [FineGreen], day: Day) {
+  var expected = Expected { lines: ["units meters", "start 2027-02-01"] }
+  all_zones = greens.flat_map(green => copy green.zones)
+  for at, green in greens {
+    expected.add(green, Int(green.number) * greens.size + at, all_zones, day)
+  }
+
+  text = expected.lines.join("\n")
+  scenarios.run(main.main, autostart: false, files: [("course.txt", text.bytes)], () => {
+    ran = run_command("print course.txt 2027-02-{(day + 1).zero_pad(2)}")
+    expect ran.stderr == expected.errors.map(error => "{error}\n").join("")
+    if expected.errors.is_empty() {
+      printed = ran.stdout.lines().filter(line => line.contains("°"))
+      expect printed.map(line => line.words().list().join(" ")) == expected.rows
+      expect ran.stdout.contains(" {day + 1} February 2027\n") and ran.exit_code == 0
+    } else {
+      expect ran.exit_code == 1 and ran.stdout == ""
+    }
+  })
+}
+
+test "holes at the corners of zones agree with the model" (greens: Greens, day: Day)
+    with scenarios {
+  expect_agreement(greens, day)
+}
+
+// One steep hole hides a random file's card, so this tries each corner alone.
+test "each edge is just where it's written, to the hundredth" with scenarios {
+  zone = each(
+    FineZone { near: 425, depth: 476, first: 1075, width: 8926 },
+    FineZone { near: 450, depth: 0, first: 35_999, width: 2 },
+    FineZone { near: 1, depth: 1, first: 33_951, width: 2049 },
+  )
+
+  corner = Corner {
+    zone: 0,
+    is_far: each(false, true),
+    is_last: each(false, true),
+    outward: each(-1..=1),
+    clockwise: each(-1..=1),
+  }
+
+  expect_agreement([FineGreen { number: 7, reference: 27_237, zones: [zone], holes: [corner] }], 0)
+}
