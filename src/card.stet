@@ -18,6 +18,13 @@ const legend = """
 pub const cut_line = "- ".repeat(35) + "-\n"
 
 pub fn render(checked: Course, date: Date) -> Text {
+  // Below the column names, the table has a row for each of the day's pins, and no others.
+  claim before unicode.format_table(rows, _) {
+    last rotation.pins_on(checked, date) returned pins
+      and rows.size == pins.size + 1
+      and every at, pin in pins { rows[at + 1] == row(pin, checked.header.unit) }
+  }
+
   var card = ""
   if checked.header.name is some(name) { card.add("{name}\n") }
   card.add("Hole placements for {zone.format("%A %-d %B %Y", date.start_of_day())}\n\n")
@@ -47,6 +54,10 @@ const compass_points: [Str; 8] = ["N", "NE", "E", "SE", "S", "SW", "W", "NW"]
 
 // Returns the nearest of the eight points, so that the crew can see at a glance which way to walk.
 fn compass_point(bearing: Bearing) -> Text {
+  claim any at in 0..=8 {
+    result == compass_points[at % 8] and -2250 <= bearing.units - at * 4500 < 2250
+  }
+
   eighth: ground.Number = 45
   compass_points[(bearing + 22.5).units / eighth.units % 8]
 }
