@@ -25,6 +25,9 @@
 - A green without a reference is an error even if it has no zones. The error gives its `green` line.
 - A zone whose two bearings are the same, or are `360 to 0`, is refused, since it could mean one
   direction or all of them. So is one that gives its farther distance first.
+- A zone may have no depth, as in `steep 4.5 to 4.5`, and may overlap or repeat another.
+- A number may be written as `.5`, `5.` or `4.500`, since none of those has to be rounded.
+- In the course's name, a run of spaces or tabs is printed as one space.
 - A green's number, its reference, and each line before the first green may be given only once.
 - Within a green, only the order of the holes matters.
 - Greens are printed in the file's order, and cards in the order that they were asked for, with a
