@@ -39,6 +39,14 @@ fn load(file: cli.File) -> Course {
     }
   }
 
+  // A file is only refused for what's wrong with that text.
+  claim if fails {
+    io.read_text failed _ or plan.parse failed _ or course.check failed _
+  }
+
+  claim before plan.parse(text) { io.read_text returned text }
+  claim before course.check(written) { plan.parse returned written }
+
   text = io.read_text(file.path())
   written = plan.parse(text) catch mistake {
     fail BadFile { name: file.text(), mistakes: [mistake] }
@@ -77,6 +85,7 @@ fn print_cards(checked: Course, given: [Date], days: DayCount) {
   }
 
   claim if fails { Console.print never called }
+  claim if fails { today failed _ or dates.requested failed _ }
 
   firsts: List<Date> = if given.is_empty() { [today()] } else { copy given }
   requested = dates.requested(firsts, days, checked.header.start)
@@ -106,6 +115,7 @@ fn run(command: Command) {
 
   // Any mistake, in the file or in a date, stops every card.
   claim if fails { Console.print never called }
+  claim if fails { load failed _ or print_cards failed _ }
 
   match command {
     :print(file, given, options) => print_cards(load(file), given, options.days)
