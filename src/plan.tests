@@ -49,6 +49,13 @@ test "a bad green line isn't blamed on the green before it" {
     == `line 4: expected a green's number, but found "five"`
 }
 
+test "a misspelled green line isn't blamed on the green before it" {
+  // Pasting can leave a no-break space, and joining two files can leave a byte-order mark.
+  word = each("gren", "geren", "\u{a0}green", "\u{feff}green")
+  expect mistake_in("{headings}green 4\n{word} 5")
+    == "line 4: expected course, start, units, green, reference, steep or hole, but found \"{word}\""
+}
+
 test "nothing may be given twice" {
   expect mistake_in("{headings}green 4\ngreen 5\ngreen 04")
     == "line 5: green 4 is already on line 3"
