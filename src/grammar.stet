@@ -99,6 +99,13 @@ pub spec fn is_detail(line: Str) -> Bool {
   reference_on(line) is not none or zone_on(line) is not none or hole_on(line) is not none
 }
 
+// The line begins with a keyword other than `green`. So even if the rest of it is wrong, it wasn't
+// meant to begin a green.
+pub spec fn has_other_keyword(line: Str) -> Bool {
+  opaque
+  words_on(line) is ["course" | "start" | "units" | "reference" | "steep" | "hole", ..]
+}
+
 // The line is blank, a comment or one of the seven kinds, and has nothing that could hide text.
 pub spec fn is_readable(line: Str) -> Bool {
   (every c in line.chars.remaining() { c == '\t' or not c.is_unsafe_to_print() })
@@ -211,6 +218,13 @@ spec fn repeats(lines: [Str], earlier: Int, later: Int) -> Bool {
 // No green begins from the index `from` up to the index `to`.
 pub spec fn no_green_between(lines: [Str], from: Int, to: Int) -> Bool {
   0 <= from <= to <= lines.size and every at in from..to { green_on(lines[at]) is none }
+}
+
+// The nearest `green` line above the index `at` has this number.
+pub spec fn is_under_green(lines: [Str], at: Int, number: Int) -> Bool {
+  any above in 0..at {
+    no_green_between(lines, above + 1, at) and green_on(lines[above]) == number
+  }
 }
 
 pub spec fn is_well_formed(lines: [Str]) -> Bool {

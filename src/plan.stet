@@ -63,6 +63,17 @@ pub fn parse(text: Str) -> Plan fails Mistake {
     every at in 0..file.size { grammar.is_in_place(file, at) }
   }
 
+  // A green is named just when the wrong line is known to be part of one, and it's that line's own.
+  claim if fails Mistake { line: place, green: some(number), .. } {
+    place is some(named)
+      and grammar.has_other_keyword(file[named - 1])
+      and grammar.is_under_green(file, named - 1, number)
+  }
+
+  claim if fails Mistake { line: some(named), green: none, .. } {
+    not grammar.has_other_keyword(file[named - 1]) or grammar.no_green_between(file, 0, named - 1)
+  }
+
   lines = text.lines()
   var draft = Draft {}
   for index, line in lines {
