@@ -21,6 +21,8 @@
 ## Other rules
 - Reading stops at the first line that can't be read. Once all of them can, every steep hole,
   missing reference and green without holes is listed at once.
+- The error for a line that can't be read names its green, unless its first word is `green` or is
+  unknown, since that could be a misspelled `green`.
 - A hole that's in several zones gets one error, which names the first of them.
 - A green without a reference is an error even if it has no zones. The error gives its `green` line.
 - A zone whose two bearings are the same, or are `360 to 0`, is refused, since it could mean one

@@ -222,8 +222,19 @@ pub spec fn no_green_between(lines: [Str], from: Int, to: Int) -> Bool {
 
 // The nearest `green` line above the index `at` has this number.
 pub spec fn is_under_green(lines: [Str], at: Int, number: Int) -> Bool {
+  opaque
   any above in 0..at {
     no_green_between(lines, above + 1, at) and green_on(lines[above]) == number
+  }
+}
+
+pub proof fn is_under_the_last_green(greens: [GreenPlan], lines: [Str], at: Int) {
+  require are_greens_through(greens, lines, at)
+  claim if greens.last() is some(green) { is_under_green(lines, at, green.number) }
+
+  if greens.last() is some(green) {
+    prove is_green_through(green, lines, at)
+    prove no_green_between(lines, green.line, at)
   }
 }
 

@@ -85,6 +85,7 @@ pub fn parse(text: Str) -> Plan fails Mistake {
 
     proof grammar.has_one_meaning(line)
     draft.add(index + 1, line) catch e {
+      proof grammar.is_under_the_last_green(draft.greens, lines, index)
       fail Mistake { line: index + 1, green: draft.green_of(line), reason: e.reason }
     }
   }
@@ -136,9 +137,9 @@ spec fn Draft.knows_what_would_repeat(self, lines: [Str], count: Int) -> Bool {
     }
 }
 
-// Returns the green that a new line belongs to. One that begins a green isn't part of the last.
+// Returns the green that a wrong line belongs to, if that can be told.
 fn Draft.green_of(self, line: Str) -> Int? {
-  if line.trim().lower_ascii().starts_with("green") { none } else { @greens.last()?.number }
+  if statement.may_begin_a_green(line) { none } else { @greens.last()?.number }
 }
 
 fn Draft.add(edit self, line_number: Int, line: Str) {

@@ -42,6 +42,8 @@ test "a file saved on Windows reads the same" {
 test "a bad line is named with its green" {
   expect mistake_in("{headings}green 4\n\nreference north")
     == `line 5: green 4: expected 0 to 360 degrees, with at most two decimals, but found "north"`
+  expect mistake_in("{headings}green 4\ngreen 2\n\thole# by the bunker\ngreen 7")
+    == `line 5: green 2: expected a line like "hole 5.5 angle 90"`
 }
 
 test "a bad green line isn't blamed on the green before it" {

@@ -77,6 +77,16 @@ pub fn parse(line: Str) -> Statement? {
   }
 }
 
+// Returns true unless the line begins with another keyword, since any unknown word could be a
+// misspelled `green`.
+pub fn may_begin_a_green(line: Str) -> Bool {
+  claim result == not grammar.has_other_keyword(line)
+
+  (code, _) = line.cut('#')
+  first = code.words().list().first() else return true
+  Keyword.from_name(first) is none | some(:green)
+}
+
 fn expected(wanted: Str, found: Str) -> BadLine {
   BadLine { reason: "expected {wanted}, but found \"{found}\"" }
 }
