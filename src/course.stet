@@ -158,6 +158,8 @@ fn faults_of(green: GreenPlan) -> List<Fault> {
 }
 
 pub fn Fault.mistake(self) -> Mistake {
+  claim result.line == @line and result.green == @green
+
   reason = match @problem {
     :no_reference => "no reference; add its compass bearing on a line like \"reference 350\""
     :no_holes => "no holes; add one on a line like \"hole 5.5 angle 90\""

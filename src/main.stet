@@ -47,6 +47,16 @@ fn load(file: cli.File) -> Course {
   claim before plan.parse(text) { io.read_text returned text }
   claim before course.check(written) { plan.parse returned written }
 
+  // Every mistake that's found is passed on, with its own line and green.
+  claim every plan.parse failed mistake { fails BadFile { mistakes, .. } and mistakes == [mistake] }
+  claim every course.check failed rejected {
+    fails BadFile { mistakes, .. }
+      and mistakes.size == rejected.faults.size
+      and every at, fault in rejected.faults {
+        mistakes[at].line == fault.line and mistakes[at].green == fault.green
+      }
+  }
+
   text = io.read_text(file.path())
   written = plan.parse(text) catch mistake {
     fail BadFile { name: file.text(), mistakes: [mistake] }
@@ -124,11 +134,24 @@ fn run(command: Command) {
 }
 
 fn report(exit_code: u8, messages: [Text]) -> u8 {
+  claim result == exit_code
+  claim Log.line.calls.size == messages.size
+
   for message in messages { Log.line("pins: {system.unquoted_line(message)}") }
   exit_code
 }
 
 fn main() -> u8 {
+  claim before run(command) { cli.read<Command> returned command }
+
+  // A failure never passes for a success, and each mistake in the file gets a line.
+  claim if run returned _ { result == 0 }
+  claim every run failed failure {
+    result == if failure is BadFile(_) { 1 } else { 2 }
+  }
+
+  claim after run failed BadFile(bad) { Log.line.calls.size == bad.mistakes.size }
+
   command = cli.read<Command>("pins") catch e { return cli.report(e) }
   run(command) catch failure {
     return match failure {

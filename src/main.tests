@@ -46,6 +46,22 @@ test "mistakes in the file are listed, with exit code 1" with scenarios {
   })
 }
 
+test "every green of a large club gets its own error" with scenarios {
+  var text = "start 2027-04-01\nunits yards\n", errors = ""
+  for green in 1..=36 {
+    text.add("green {green}\nhole 5 angle 90\n")
+    errors.add(
+      "pins: club.txt: line {2 * green + 1}: green {green}: no reference; add its compass bearing on a line like \"reference 350\"\n"
+    )
+  }
+
+  command = each("check club.txt", "print club.txt 2027-04-01")
+  with_tool(() => {
+    write_file("club.txt", text)
+    expect run_command(command) == CommandResult { exit_code: 1, stderr: errors }
+  })
+}
+
 test "a file that can't be read gives exit code 2" with scenarios {
   with_tool(() => {
     expect run_command("check none.txt")
