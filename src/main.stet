@@ -88,7 +88,16 @@ fn print_cards(checked: Course, given: [Date], days: DayCount) {
       and all.get(card.render.calls.size) == date
   }
 
-  claim before Console.print(text) { text == card.cut_line or last card.render returned text }
+  // Cards and cut lines take turns, so no card is printed twice.
+  claim before Console.print(text) {
+    if Console.print.calls.size % 2 == 1 {
+      text == card.cut_line
+    } else {
+      last card.render returned text
+        and Console.print.calls.size == 2 * (card.render.calls.size - 1)
+    }
+  }
+
   claim after card.render returned text { Console.print(text) called }
   claim if succeeds {
     last dates.requested returned all and card.render.calls.size == all.size
@@ -100,6 +109,9 @@ fn print_cards(checked: Course, given: [Date], days: DayCount) {
   firsts: List<Date> = if given.is_empty() { [today()] } else { copy given }
   requested = dates.requested(firsts, days, checked.header.start)
   for at, date in requested {
+    invariant card.render.calls.size == at
+    invariant Console.print.calls.size == max(2 * at - 1, 0)
+
     if at > 0 { Console.print(card.cut_line) }
     Console.print(card.render(checked, date))
   }

@@ -108,6 +108,26 @@ test "print gives a card for each day" with scenarios {
   })
 }
 
+fn dates_in(text: Str) -> Text {
+  text.lines().filter_map(line => line.strip_prefix("Hole placements for ")).join(", ")
+}
+
+test "a week over New Year has seven cards, each with its own date" with scenarios {
+  with_tool(() => {
+    cards =
+      run_command("print heron.txt 2026-12-29 --days 7").stdout.split_text("{card.cut_line}\n")
+    expect cards.map(dates_in) == [
+      "Tuesday 29 December 2026",
+      "Wednesday 30 December 2026",
+      "Thursday 31 December 2026",
+      "Friday 1 January 2027",
+      "Saturday 2 January 2027",
+      "Sunday 3 January 2027",
+      "Monday 4 January 2027",
+    ]
+  })
+}
+
 test "a steep hole stops every card, even for a day that doesn't use it" with scenarios {
   with_tool(() => {
     write_file("faulty.txt", "{faulty}\nreference 0\n")
@@ -135,10 +155,12 @@ test "with no date, the card is for today in the local time zone" with scenarios
   // It's noon in UTC, so it's already tomorrow in the far east.
   (time_zone, date) = each(("UTC", "2027-04-02"), ("AAA-13", "2027-04-03"))
   noon = time.parse("2027-04-02T12:00:00Z") else panic("that's a time")
+  days = each("", " --days 3")
   with_tool(() => {
     scenarios.move_clock(noon - Clock.now())
-    dated = run_command("print heron.txt {date}")
-    expect run_command("TZ={time_zone} print heron.txt") == CommandResult { stdout: dated.stdout }
+    dated = run_command("print heron.txt {date}{days}")
+    expect run_command("TZ={time_zone} print heron.txt{days}")
+      == CommandResult { stdout: dated.stdout }
   })
 }
 

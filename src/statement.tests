@@ -21,6 +21,10 @@ test "spacing and comments don't matter" {
 
 expect parse("course Pinehurst #2") == :heading(:course("Pinehurst #2"))
 expect parse("course #2 at Pinehurst") == :heading(:course("#2 at Pinehurst"))
+
+expect parse("course  The Links\tat Heron   Point ")
+  == :heading(:course("The Links at Heron Point"))
+
 expect refusal("course#2 at Pinehurst") == `expected a line like "course Heron Point"`
 
 test "every distance and angle is read exactly" (distance: Distance, angle: Degrees) {
