@@ -18,6 +18,8 @@ const legend = """
 pub const cut_line = "- ".repeat(35) + "-\n"
 
 pub fn render(checked: Course, date: Date) -> Text {
+  require date.day_number() >= checked.header.start.day_number()
+
   // Below the column names, the table has a row for each of the day's pins, and no others.
   claim before unicode.format_table(rows, _) {
     last rotation.pins_on(checked, date) returned pins

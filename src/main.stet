@@ -29,6 +29,8 @@ claim never uses print_cards except [run]
 claim never uses Console.print except [print_cards, print_summary, cli.read, cli.report]
 
 fn load(file: cli.File) -> Course {
+  claim never panics
+
   // The course comes from the whole text of this file, just as it was read.
   claim if succeeds {
     any io.read_text(path, _) returned text {
@@ -71,6 +73,8 @@ fn load(file: cli.File) -> Course {
 fn today() -> Date { zone.local(system.time_zone()).to_local(Clock.now()).date }
 
 fn print_cards(checked: Course, given: [Date], days: DayCount) {
+  claim never panics
+
   claim before dates.requested(firsts, count, start) {
     count == days
       and start == checked.header.start
@@ -146,6 +150,7 @@ fn run(command: Command) {
 }
 
 fn report(exit_code: u8, messages: [Text]) -> u8 {
+  claim never panics
   claim result == exit_code
   claim Log.line.calls.size == messages.size
 
