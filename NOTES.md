@@ -7,6 +7,11 @@
   angle, because the marker is that zone's corner.
 - Must a hole keep some distance from a zone? The spec gives no margin, so a hole that's 0.01
   outside an edge is accepted. To get a margin, draw the zone larger.
+- Should a comment be allowed after the course's name? Here `course Heron Point  # summer` prints
+  all of that on each card, so that a name can be "Pinehurst #2". Quoted names would allow both.
+- Should editing a green keep its place in the rotation? Here days are counted from `start`, so
+  adding or removing a hole can change any day's card, and repeat yesterday's position. The
+  alternative is a start date for each green.
 
 ## Rules that must always hold
 1. No card puts a hole inside one of its green's steep zones or on the edge of one, even where the
@@ -37,4 +42,5 @@
 - A green may have a single hole or repeat a position, though its hole then doesn't move.
 - The file is UTF-8, and its keywords are in lower case. A control character other than a tab, or a
   text direction mark, is refused even in a comment, where it could hide a zone.
-- Today's date isn't guessed: with no date and an unknown time zone, the exit code is 2.
+- Today's date isn't guessed: with no date and an unknown time zone, the exit code is 2. A machine
+  that has no time zone set at all counts as UTC.
