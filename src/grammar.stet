@@ -231,11 +231,6 @@ pub spec fn is_under_green(lines: [Str], at: Int, number: Int) -> Bool {
 pub proof fn is_under_the_last_green(greens: [GreenPlan], lines: [Str], at: Int) {
   require are_greens_through(greens, lines, at)
   claim if greens.last() is some(green) { is_under_green(lines, at, green.number) }
-
-  if greens.last() is some(green) {
-    prove is_green_through(green, lines, at)
-    prove no_green_between(lines, green.line, at)
-  }
 }
 
 pub spec fn is_well_formed(lines: [Str]) -> Bool {
