@@ -22,17 +22,19 @@ pub fn render(checked: Course, date: Date) -> Text {
 
   // Below the column names, the table has a row for each of the day's pins, and no others.
   claim before unicode.format_table(rows, _) {
-    last rotation.pins_on(checked, date) returned pins
+    last rotation.pins_on(checked, date) returned some(pins)
       and rows.size == pins.size + 1
       and every at, pin in pins { rows[at + 1] == row(pin, checked.header.unit) }
   }
 
   var card = ""
   if checked.header.name is some(name) { card.add("{name}\n") }
-  card.add("Hole placements for {zone.format("%A %-d %B %Y", date.start_of_day())}\n\n")
+  day = zone.format("%A %-d %B %Y", date.start_of_day())
+  placed = rotation.pins_on(checked, date) else return "{card}Closed on {day}\n"
+  card.add("Hole placements for {day}\n\n")
 
   var rows: List<List<Text>> = [column_names]
-  for pin in rotation.pins_on(checked, date) { rows.push(row(pin, checked.header.unit)) }
+  for pin in placed { rows.push(row(pin, checked.header.unit)) }
 
   // The compass point, in a last column with no name, is the only one that's aligned left.
   card.add(unicode.format_table(rows, List.filled(column_names.size, unicode.Align.right)))

@@ -43,3 +43,10 @@ test "each unit has its own symbol" {
   (unit, symbol) = each(("yards", "yd"), ("feet", "ft"), ("meters", "m"), ("paces", "paces"))
   expect first_card(greens.replace("meters", unit)).contains(" 5.5 {symbol} ")
 }
+
+test "a closed day's card has only the name and the date" {
+  closed = "closed 2027-04-01\n{greens}"
+  expect first_card(closed) == "Closed on Thursday 1 April 2027\n"
+  expect first_card("course Heron Point\n{closed}")
+    == "Heron Point\nClosed on Thursday 1 April 2027\n"
+}

@@ -1,6 +1,8 @@
 // Checks a plan. Cards are made only from a Course, and only this module can make one.
+import time { Date, DayNumber }
 import ./ground { Bearing, Degrees, compass_bearing, touches }
 import ./plan { GreenPlan, Header, Hole, Mistake, Plan, Steep }
+import ./schedule { Stretch }
 
 // The hole is in the zone or on its edge, on a green that has this reference.
 pub spec fn is_steep(hole: Hole, reference: Degrees, steep: Steep) -> Bool {
@@ -8,21 +10,21 @@ pub spec fn is_steep(hole: Hole, reference: Degrees, steep: Steep) -> Bool {
 }
 
 pub type Green {
-  pub readonly number: Int,
+  pub readonly written: GreenPlan,
   pub readonly reference: Degrees,
-  pub readonly zones: List<Steep>,
-  pub readonly holes: List<Hole>,
+  pub readonly stretches: List<Stretch>,
 }
-  claim @holes.size > 0
-  claim every hole in @holes {
-    every steep in @zones { not is_steep(hole, @reference, steep) }
-  }
+  claim @written.reference == @reference and is_sound(@written)
 
 pub type Course { pub readonly header: Header, pub readonly greens: List<Green> }
 
-pub type Problem = no_reference | no_holes | too_steep(hole: Hole, bearing: Bearing, steep: Steep)
+pub type Problem =
+  | no_reference
+  | no_holes
+  | too_steep(hole: Hole, bearing: Bearing, steep: Steep)
+  | before_start(last: DayNumber, start: Date)
 
-pub data Fault { green: Int, line: Int, problem: Problem }
+pub data Fault { green: Int?, line: Int, problem: Problem }
 
 pub data Rejected { faults: List<Fault> }
 
@@ -35,13 +37,6 @@ spec fn is_sound(green: GreenPlan) -> Bool {
 
 spec fn steep_lines(holes: [Hole], reference: Degrees, zones: [Steep]) -> [Int] {
   holes.filter(hole => zones.any(steep => is_steep(hole, reference, steep))).map(hole => hole.line)
-}
-
-spec fn is_as_written(green: Green, written: GreenPlan) -> Bool {
-  green.number == written.number
-    and written.reference == green.reference
-    and green.zones == written.zones
-    and green.holes == written.holes
 }
 
 // The faults name this green's missing reference, or else each of its steep holes.
@@ -62,28 +57,45 @@ pub spec fn is_reported(green: GreenPlan, faults: [Fault]) -> Bool {
 
 // Fails with the faults of every green, so that they can all be mended at once.
 pub fn check(plan: Plan) -> Course fails Rejected {
-  claim succeeds == every green in plan.greens { is_sound(green) }
+  claim succeeds
+    == ((every green in plan.greens { is_sound(green) }) and every closure in plan.header.closures {
+      closure.days.last >= plan.header.start.day_number()
+    })
+
   claim if succeeds {
     result.header == plan.header
       and result.greens.size == plan.greens.size
-      and every at, green in result.greens { is_as_written(green, plan.greens[at]) }
+      and every at, green in result.greens { green.written == plan.greens[at] }
   }
 
-  claim if fails Rejected { faults: reported } { reported == plan.greens.flat_map(faults_of) }
+  claim if fails Rejected { faults: reported } { reported == faults_in(plan) }
   claim if fails Rejected { faults: reported } {
     every green in plan.greens { is_reported(green, reported) }
   }
 
-  faults = plan.greens.flat_map(faults_of)
+  faults = faults_in(plan)
   if not faults.is_empty() { fail Rejected { faults } }
 
   var greens = List<Green>()
   for green in plan.greens {
     reference = green.reference else panic("a green with no faults has a reference")
-    greens.push(Green { number: green.number, reference, zones: green.zones, holes: green.holes })
+    stretches = schedule.stretches_of(plan.header, green)
+    greens.push(Green { written: green, reference, stretches })
   }
 
   Course { header: plan.header, greens }
+}
+
+fn faults_in(plan: Plan) -> List<Fault> {
+  plan.header.closures.filter_map(
+    closure => too_early(plan.header, none, closure.line, closure.days.last)
+  ) + plan.greens.flat_map(faults_of)
+}
+
+// Returns a fault if a dated line, whose last day is `last`, ends before the start.
+fn too_early(header: Header, green: Int?, line: Int, last: DayNumber) -> Fault? {
+  if last >= header.start.day_number() { return none }
+  Fault { green, line, problem: :before_start(last, header.start) }
 }
 
 fn faults_of(green: GreenPlan) -> List<Fault> {
@@ -164,6 +176,7 @@ pub fn Fault.mistake(self) -> Mistake {
     :no_reference => "no reference; add its compass bearing on a line like \"reference 350\""
     :no_holes => "no holes; add one on a line like \"hole 5.5 angle 90\""
     :too_steep(hole, bearing, steep) => "the hole at distance {ground.short(hole.distance)}, compass bearing {ground.short(bearing)}, is in or on the edge of the steep zone on line {steep.line}"
+    :before_start(last, start) => "this ends on {Date.from_day_number(last)}, before the rotation starts on {start}; is the year right?"
   }
 
   Mistake { line: @line, green: @green, reason }

@@ -86,3 +86,13 @@ test "a green with no holes and no reference gets both errors" {
     `line 3: green 1: no reference; add its compass bearing on a line like "reference 350"`,
   ]
 }
+
+test "a closure that ends before the start is listed with the other mistakes" {
+  expect errors(
+    "closed 2027-03-01 to 2027-04-01\nclosed 2027-03-01 to 2027-03-31\ngreen 1\nreference 0"
+  )
+    == [
+      "line 4: this ends on 2027-03-31, before the rotation starts on 2027-04-01; is the year right?",
+      `line 5: green 1: no holes; add one on a line like "hole 5.5 angle 90"`,
+    ]
+}

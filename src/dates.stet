@@ -1,5 +1,10 @@
-// Works out which dates get a card.
-import time { Date }
+// Ranges of days, and which dates get a card.
+import time { Date, DayNumber }
+
+// The days from `first` to `last`, with both included.
+pub data Days { first: DayNumber, last: DayNumber }
+
+pub fn Days.has(self, day: Int) -> Bool { @first <= day <= @last }
 
 pub type DayCount = Int where it >= 1, "has to be at least 1"
 

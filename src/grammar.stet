@@ -1,8 +1,9 @@
 // Says what each line of a rotation file means, as README.md does. It's only for claims, and calls
 // none of the code that reads the file, so that one slip can't change both.
 import time { Date }
+import ./dates { Days }
 import ./ground { Degrees, Distance, Number, Zone }
-import ./plan { GreenPlan, Hole, Steep }
+import ./plan { Closure, GreenPlan, Hole, Steep }
 import ./statement { Unit }
 
 // The words of a line, without its comment.
@@ -36,6 +37,15 @@ pub spec fn degrees_in(word: [u8]) -> Degrees? {
   if 0 <= hundredths <= 36_000 { Number.units(hundredths) } else { none }
 }
 
+// The days that `DATE` or `DATE to DATE` stands for. It's none if they end before they begin.
+spec fn days_in(words: [List<u8>]) -> Days? {
+  if words is not [_] | [_, "to", _] { return none }
+  first = try time.parsed_date(words[0])
+  last = try time.parsed_date(words[words.size - 1])
+  if first.day_number() > last.day_number() { return none }
+  Days { first: first.day_number(), last: last.day_number() }
+}
+
 pub spec fn start_on(line: Str) -> Date? {
   opaque
   ["start", date] = words_on(line) else return none
@@ -51,6 +61,12 @@ pub spec fn unit_on(line: Str) -> Unit? {
     ["units", "paces"] => :paces
     else => none
   }
+}
+
+pub spec fn closure_on(line: Str) -> Days? {
+  opaque
+  words = words_on(line)
+  if words is ["closed", ..] { days_in(words[1..]) } else { none }
 }
 
 pub spec fn green_on(line: Str) -> Int? {
@@ -92,7 +108,10 @@ pub spec fn is_name_line(line: Str) -> Bool {
 }
 
 pub spec fn is_heading(line: Str) -> Bool {
-  is_name_line(line) or start_on(line) is not none or unit_on(line) is not none
+  is_name_line(line)
+    or start_on(line) is not none
+    or unit_on(line) is not none
+    or closure_on(line) is not none
 }
 
 pub spec fn is_detail(line: Str) -> Bool {
@@ -103,10 +122,10 @@ pub spec fn is_detail(line: Str) -> Bool {
 // meant to begin a green.
 pub spec fn has_other_keyword(line: Str) -> Bool {
   opaque
-  words_on(line) is ["course" | "start" | "units" | "reference" | "steep" | "hole", ..]
+  words_on(line) is ["course" | "start" | "units" | "closed" | "reference" | "steep" | "hole", ..]
 }
 
-// The line is blank, a comment or one of the seven kinds, and has nothing that could hide text.
+// The line is blank, a comment or one of the known kinds, and has nothing that could hide text.
 pub spec fn is_readable(line: Str) -> Bool {
   (every c in line.chars.remaining() { c == '\t' or not c.is_unsafe_to_print() })
     and (words_on(line).is_empty()
@@ -121,6 +140,7 @@ pub proof fn has_one_meaning(line: Str) {
       + Int(is_name_line(line))
       + Int(start_on(line) is not none)
       + Int(unit_on(line) is not none)
+      + Int(closure_on(line) is not none)
       + Int(green_on(line) is not none)
       + Int(reference_on(line) is not none)
       + Int(zone_on(line) is not none)
@@ -129,6 +149,16 @@ pub proof fn has_one_meaning(line: Str) {
 }
 
 // The rest is about a whole file. A line's number is one more than its index in `lines`.
+
+// The closures on the first `end` lines.
+pub spec fn closures_through(lines: [Str], end: Int) -> [Closure] {
+  decreases end
+
+  if not (0 < end <= lines.size and end <= Int.max_value()) { return [] }
+  earlier = closures_through(lines, end - 1)
+  days = closure_on(lines[end - 1]) else return earlier
+  earlier + [Closure { line: end, days }]
+}
 
 // The zones on the lines after line `after`, as far as line `end`.
 pub spec fn zones_between(lines: [Str], after: Int, end: Int) -> [Steep] {

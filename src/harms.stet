@@ -22,7 +22,7 @@ pub proof fn no_pin_is_on_steep_ground(
       and plan.parse(text) returns written
       and course.check(written) returns checked
       and date.day_number() >= checked.header.start.day_number()
-      and rotation.pins_on(checked, date) returns pins {
+      and rotation.pins_on(checked, date) returns some(pins) {
     every pin in pins {
       if green_on(lines[green_at]) == pin.green {
         not touches(zone, pin.distance, pin.bearing.units)

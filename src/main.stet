@@ -123,8 +123,9 @@ fn print_cards(checked: Course, given: [Date], days: DayCount) {
 
 fn print_summary(checked: Course) {
   greens = checked.greens.size.with_noun("green", "greens")
-  holes = checked.greens.sum(green => green.holes.size).with_noun("position", "positions")
-  zones = checked.greens.sum(green => green.zones.size).with_noun("steep zone", "steep zones")
+  holes = checked.greens.sum(green => green.written.holes.size).with_noun("position", "positions")
+  zones =
+    checked.greens.sum(green => green.written.zones.size).with_noun("steep zone", "steep zones")
   Console.print("{greens}, {holes} and {zones}. No hole is on steep ground.")
 }
 

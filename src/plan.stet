@@ -1,5 +1,6 @@
 // Reads a rotation file as it's written. Whether its holes are safe is left to the course module.
 import time { Date }
+import ./dates { Days }
 import ./grammar
 import ./ground { Degrees, Distance, Zone }
 import ./statement { BadLine, Detail, Heading, Unit }
@@ -17,7 +18,9 @@ pub data GreenPlan {
   holes: List<Hole> = [],
 }
 
-pub data Header { name: Text?, start: Date, unit: Unit }
+pub data Closure { line: Int, days: Days }
+
+pub data Header { name: Text?, start: Date, unit: Unit, closures: List<Closure> = [] }
 
 pub data Plan { header: Header, greens: List<GreenPlan> }
 
@@ -47,6 +50,10 @@ pub fn parse(text: Str) -> Plan fails Mistake {
   claim succeeds == grammar.is_well_formed(file)
   claim if succeeds { grammar.are_greens_through(result.greens, file, file.size) }
   claim if succeeds { are_distinct(result.greens) }
+  claim if succeeds {
+    result.header.closures == grammar.closures_through(file, file.size)
+  }
+
   claim if succeeds {
     (any line in file { grammar.start_on(line) == result.header.start })
       and any line in file { grammar.unit_on(line) == result.header.unit }
@@ -80,6 +87,7 @@ pub fn parse(text: Str) -> Plan fails Mistake {
     invariant every at in 0..index { grammar.is_in_place(lines, at) }
     invariant grammar.are_greens_through(draft.greens, lines, index)
     invariant are_distinct(draft.greens)
+    invariant draft.closures == grammar.closures_through(lines, index)
     invariant draft.has_the_headings(lines, index)
     invariant draft.knows_what_would_repeat(lines, index)
 
@@ -93,7 +101,8 @@ pub fn parse(text: Str) -> Plan fails Mistake {
   if draft.greens.is_empty() { fail Mistake { reason: "the file has no greens" } }
   start = draft.start else fail missing_heading("start 2027-04-01")
   unit = draft.unit else fail missing_heading("units yards")
-  Plan { header: Header { name: draft.name, start, unit }, greens: draft.greens }
+  header = Header { name: draft.name, start, unit, closures: draft.closures }
+  Plan { header, greens: draft.greens }
 }
 
 fn missing_heading(example: Str) -> Mistake {
@@ -105,6 +114,7 @@ type Draft {
   name: Text? = none,
   start: Date? = none,
   unit: Unit? = none,
+  closures: List<Closure> = [],
   greens: List<GreenPlan> = [],
   line_by_green: Map<Int, Int> = Map(),
 }
@@ -145,7 +155,7 @@ fn Draft.green_of(self, line: Str) -> Int? {
 fn Draft.add(edit self, line_number: Int, line: Str) {
   parsed = statement.parse(line) else return
   match parsed {
-    :heading(heading) => @add_heading(heading)
+    :heading(heading) => @add_heading(line_number, heading)
     :green(number) => @begin_green(line_number, number)
     :detail(detail) => {
       edit green = @greens.last() else fail BadLine {
@@ -157,7 +167,7 @@ fn Draft.add(edit self, line_number: Int, line: Str) {
   }
 }
 
-fn Draft.add_heading(edit self, heading: Heading) {
+fn Draft.add_heading(edit self, line: Int, heading: Heading) {
   if not @greens.is_empty() {
     fail BadLine { reason: "this is about the whole course, so put it before the first green" }
   }
@@ -166,6 +176,7 @@ fn Draft.add_heading(edit self, heading: Heading) {
     :course(name) => set_once(edit @name, name, "course's name")
     :start(date) => set_once(edit @start, date, "start date")
     :units(unit) => set_once(edit @unit, unit, "unit")
+    :closed(days) => @closures.push(Closure { line, days })
   }
 }
 

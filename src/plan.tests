@@ -55,7 +55,7 @@ test "a misspelled green line isn't blamed on the green before it" {
   // Pasting can leave a no-break space, and joining two files can leave a byte-order mark.
   word = each("gren", "geren", "\u{a0}green", "\u{feff}green")
   expect mistake_in("{headings}green 4\n{word} 5")
-    == "line 4: expected course, start, units, green, reference, steep or hole, but found \"{word}\""
+    == "line 4: expected course, start, units, closed, green, reference, steep or hole, but found \"{word}\""
 }
 
 test "nothing may be given twice" {
@@ -95,4 +95,12 @@ test "every zone and hole is kept, however thin it is or like an earlier one" {
     """).greens[0]
   expect green.zones.map(steep => steep.line) == [4, 5, 6, 7]
   expect green.holes.map(hole => hole.line) == [8, 9]
+}
+
+test "closures may repeat, and go anywhere before the first green" {
+  closed = "closed 2027-04-02\n"
+  expect parse("{closed}{headings}{closed}green 1").header.closures.map(closure => closure.line)
+    == [1, 4]
+  expect mistake_in("{headings}green 1\n{closed}")
+    == "line 4: green 1: this is about the whole course, so put it before the first green"
 }

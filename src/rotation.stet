@@ -1,7 +1,8 @@
 // Works out where every hole goes on a date.
-import time { Date }
+import time { Date, DayNumber }
 import ./course { Course, Green }
 import ./ground { Bearing, Degrees, Distance, compass_bearing, touches }
+import ./schedule
 
 // One row of a card. `position` counts from 1, among the green's `position_count` holes.
 pub data Pin {
@@ -16,7 +17,7 @@ pub data Pin {
 
 // The pin is safe whether the crew finds it by the compass, or by its angle from the reference.
 spec fn is_safe(pin: Pin, green: Green) -> Bool {
-  every steep in green.zones {
+  every steep in green.written.zones {
     not touches(steep.zone, pin.distance, pin.bearing.units)
       and not touches(steep.zone, pin.distance, pin.reference.units + pin.angle.units)
   }
@@ -24,33 +25,36 @@ spec fn is_safe(pin: Pin, green: Green) -> Bool {
 
 // The pin is the hole that its position names, and is measured from this green's reference.
 spec fn belongs_to(pin: Pin, green: Green) -> Bool {
-  pin.green == green.number
+  pin.green == green.written.number
     and pin.reference == green.reference
-    and pin.position_count == green.holes.size
-    and 1 <= pin.position <= green.holes.size
-    and pin.distance == green.holes[pin.position - 1].distance
-    and pin.angle == green.holes[pin.position - 1].angle
+    and pin.position_count == green.written.holes.size
+    and 1 <= pin.position <= green.written.holes.size
+    and pin.distance == green.written.holes[pin.position - 1].distance
+    and pin.angle == green.written.holes[pin.position - 1].angle
     and pin.bearing.units == (green.reference.units + pin.angle.units) % 36_000
 }
 
-// Returns a pin for each green, in the file's order.
-pub fn pins_on(checked: Course, date: Date) -> List<Pin> {
+// Returns a pin for each green, in the file's order, or none if the course is closed.
+pub fn pins_on(checked: Course, date: Date) -> List<Pin>? {
   require date.day_number() >= checked.header.start.day_number()
-  claim result.size == checked.greens.size
-  claim every at, pin in result { belongs_to(pin, checked.greens[at]) }
-  claim every at, pin in result { is_safe(pin, checked.greens[at]) }
+  claim if result is some(pins) {
+    pins.size == checked.greens.size
+      and (every at, pin in pins { belongs_to(pin, checked.greens[at]) })
+      and every at, pin in pins { is_safe(pin, checked.greens[at]) }
+  }
 
-  day = time.days_between(checked.header.start, date)
+  day = date.day_number()
+  if schedule.is_closed(checked.header, day) { return none }
   checked.greens.map(green => pin_on(green, day))
 }
 
-fn pin_on(green: Green, day: Size) -> Pin {
-  index = day % green.holes.size
-  hole = green.holes[index]
+fn pin_on(green: Green, day: DayNumber) -> Pin {
+  index = schedule.position_on(green.stretches, day)
+  hole = green.written.holes[index]
   Pin {
-    green: green.number,
+    green: green.written.number,
     position: index + 1,
-    position_count: green.holes.size,
+    position_count: green.written.holes.size,
     distance: hole.distance,
     angle: hole.angle,
     reference: green.reference,
@@ -59,7 +63,9 @@ fn pin_on(green: Green, day: Size) -> Pin {
 }
 
 pub proof fn begins_at_the_first_position(checked: Course) {
-  claim every pin in pins_on(checked, checked.header.start) { pin.position == 1 }
+  claim if pins_on(checked, checked.header.start) is some(pins) {
+    every pin in pins { pin.position == 1 }
+  }
 }
 
 pub proof fn moves_on_every_day(checked: Course, today: Date, tomorrow: Date, at: Size) {
@@ -67,8 +73,8 @@ pub proof fn moves_on_every_day(checked: Course, today: Date, tomorrow: Date, at
   require tomorrow.day_number() == today.day_number() + 1
   require at < checked.greens.size
 
-  spec before = pins_on(checked, today)[at]
-  spec after = pins_on(checked, tomorrow)[at]
-  claim after.position
-    == if before.position == before.position_count { 1 } else { before.position + 1 }
+  claim if pins_on(checked, today) is some(before) and pins_on(checked, tomorrow) is some(after) {
+    after[at].position
+      == if before[at].position == before[at].position_count { 1 } else { before[at].position + 1 }
+  }
 }

@@ -1,3 +1,4 @@
+import ./dates
 import ./plan
 
 const two_greens = """
@@ -14,8 +15,10 @@ const two_greens = """
     hole 5 angle 0
   """
 
+fn on(date: Str) -> Date { Date.parse(date) else panic("that's a date") }
+
 fn pins(date: Str) -> List<Pin> {
-  pins_on(course.check(plan.parse(two_greens)), Date.parse(date) else panic("that's a date"))
+  pins_on(course.check(plan.parse(two_greens)), on(date)) else panic("it's never closed")
 }
 
 fn positions(date: Str) -> List<Int> { pins(date).map(pin => pin.position) }
@@ -53,4 +56,34 @@ test "each green goes round its own rotation, across a leap day" {
 test "the rotation carries on into later years" {
   expect positions("2029-01-01") == [1, 2]  // This is 309 days after the start.
   expect positions("9999-12-31") == [3, 2]  // This is 2,911,655 days after it.
+}
+
+// Returns the first green's positions for `count` days from `first`, with - for a closed day.
+fn run_of(text: Str, first: Str, count: dates.DayCount) -> Text {
+  checked = course.check(plan.parse(text))
+  dates.requested([on(first)], count, checked.header.start)
+    .map(date => {
+      placed = pins_on(checked, date) else return "-"
+      "{placed[0].position}"
+    })
+    .join(" ")
+}
+
+test "the rotation waits while the course is closed, however the closures overlap" {
+  closures = """
+    closed 2028-03-05
+    closed 2028-02-29 to 2028-03-02
+    closed 2028-03-01
+    closed 2028-03-02 to 2028-03-03
+    """
+  expect run_of("{closures}\n{two_greens}", "2028-02-27", 10) == "1 2 - - - - 3 - 1 2"
+}
+
+test "closed days before the start don't count" {
+  expect run_of("closed 2028-02-20 to 2028-02-27\n{two_greens}", "2028-02-27", 3) == "- 1 2"
+}
+
+test "a closure can reach the end of the calendar" {
+  expect run_of("closed 2028-02-28 to 9999-12-30\n{two_greens}", "9999-12-30", 2) == "- 2"
+  expect run_of("closed 9999-12-31\n{two_greens}", "9999-12-30", 2) == "2 -"
 }

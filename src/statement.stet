@@ -1,5 +1,6 @@
 // Reads one line of a rotation file.
 import time { Date }
+import ./dates { Days }
 import ./grammar
 import ./ground { Degrees, Distance, Number, Zone }
 
@@ -11,7 +12,7 @@ pub table Unit | symbol: Str {
 }
 
 // What a line before the first green says.
-pub type Heading = course(Text) | start(Date) | units(Unit)
+pub type Heading = course(Text) | start(Date) | units(Unit) | closed(Days)
 
 // What a line within a green says.
 pub type Detail = reference(Degrees) | steep(Zone) | hole(distance: Distance, angle: Degrees)
@@ -25,6 +26,7 @@ table Keyword | example: Str {
   course      | "course Heron Point"
   start       | "start 2027-04-01"
   units       | "units yards"
+  closed      | "closed 2027-04-02 to 2027-04-03"
   green       | "green 7"
   reference   | "reference 350"
   steep       | "steep 4 to 9 bearing 340 to 20"
@@ -38,6 +40,7 @@ pub spec fn is_what_it_says(parsed: Statement?, line: Str) -> Bool {
     some(:heading(:course(_))) => grammar.is_name_line(line)
     some(:heading(:start(date))) => grammar.start_on(line) == date
     some(:heading(:units(unit))) => grammar.unit_on(line) == unit
+    some(:heading(:closed(days))) => grammar.closure_on(line) == days
     some(:green(number)) => grammar.green_on(line) == number
     some(:detail(:reference(bearing))) => grammar.reference_on(line) == bearing
     some(:detail(:steep(zone))) => grammar.zone_on(line) == zone
@@ -59,7 +62,7 @@ pub fn parse(line: Str) -> Statement? {
   words = code.words().list()
   first = try words.first()
   keyword = Keyword.from_name(first)
-    else fail expected("course, start, units, green, reference, steep or hole", first)
+    else fail expected("course, start, units, closed, green, reference, steep or hole", first)
 
   match words[..] {
     // The name is the whole rest of the line, since courses have names such as "Pinehurst #2".
@@ -67,6 +70,8 @@ pub fn parse(line: Str) -> Statement? {
       :heading(:course(line.words().list()[1..].join(" ")))
     ["start", date] => :heading(:start(parse_date(date)))
     ["units", unit] => :heading(:units(parse_unit(unit)))
+    ["closed", date] => :heading(:closed(parse_days(date, date)))
+    ["closed", from, "to", to] => :heading(:closed(parse_days(from, to)))
     ["green", number] => :green(parse_green_number(number))
     ["reference", bearing] => :detail(:reference(parse_degrees(bearing)))
     ["steep", near, "to", far, "bearing", from, "to", to] =>
@@ -93,6 +98,15 @@ fn expected(wanted: Str, found: Str) -> BadLine {
 
 fn parse_date(word: Str) -> Date {
   Date.parse(word) else fail expected("a date such as 2027-04-01", word)
+}
+
+fn parse_days(first: Str, last: Str) -> Days {
+  days = Days { first: parse_date(first).day_number(), last: parse_date(last).day_number() }
+  if days.last < days.first {
+    fail BadLine { reason: "{first} to {last} ends before it begins" }
+  }
+
+  days
 }
 
 fn parse_unit(word: Str) -> Unit {

@@ -41,7 +41,7 @@ test "a line is never partly read" {
   expect refusal("hole 5 angle 90 degrees") == `expected a line like "hole 5.5 angle 90"`
   expect refusal("hole 5 bearing 90") == `expected a line like "hole 5.5 angle 90"`
   expect refusal("stepe 4 to 9 bearing 340 to 20")
-    == `expected course, start, units, green, reference, steep or hole, but found "stepe"`
+    == `expected course, start, units, closed, green, reference, steep or hole, but found "stepe"`
 }
 
 test "a number that's out of range or would be rounded is refused" {
@@ -104,3 +104,21 @@ test "a zone's four edges are read exactly" (
 
 expect parse("steep 4.5 to 4.5 bearing 339.75 to 020.5")
   == :detail(:steep(Zone { near: 4.5, far: 4.5, first: 339.75, last: 20.5 }))
+
+fn days(first: Str, last: Str) -> Days {
+  [from, to] = [first, last].filter_map(word => Date.parse(word)) else panic("those are dates")
+  Days { first: from.day_number(), last: to.day_number() }
+}
+
+test "a closure is one date or a range" {
+  expect parse(each("closed 2027-04-02", "closed 2027-04-02 to 2027-04-02  # frost"))
+    == :heading(:closed(days("2027-04-02", "2027-04-02")))
+  expect parse("closed 2027-12-24 to 2028-01-02")
+    == :heading(:closed(days("2027-12-24", "2028-01-02")))
+  expect refusal("closed 2027-04-03 to 2027-04-02")
+    == "2027-04-03 to 2027-04-02 ends before it begins"
+  expect refusal("closed 2027-04-02 to 2027-04-31")
+    == `expected a date such as 2027-04-01, but found "2027-04-31"`
+  expect refusal(each("closed 2027-04-02 to", "closed 2027-04-02 2027-04-03"))
+    == `expected a line like "closed 2027-04-02 to 2027-04-03"`
+}

@@ -1,0 +1,53 @@
+// Works out a green's whole rotation in advance. It goes from one dated line's edge to the next,
+// and not day by day, so that a date in the year 9999 costs no more than tomorrow.
+import time { DayNumber }
+import ./dates { Days }
+import ./plan { GreenPlan, Header }
+
+// This is 31 December 9999.
+const last_day: DayNumber = 2_932_896
+
+// Days in a row on which a green's rotation moves. `offset` is the first day's position.
+pub data Stretch { days: Days, count: Size, offset: Size }
+
+fn Stretch.position_on(self, day: DayNumber) -> Size { (@offset + (day - @days.first)) % @count }
+
+// Returns a stretch for every day on which the green's rotation moves, in the order of their dates.
+pub fn stretches_of(header: Header, green: GreenPlan) -> List<Stretch> {
+  var stretches = List<Stretch>(), day: Int = header.start.day_number(), next: Size = 0
+  while day <= last_day {
+    days = days_alike(header, day)
+    if not is_closed(header, day) {
+      stretch = Stretch { days, count: green.holes.size, offset: next }
+      next = stretch.position_on(days.last) + 1
+      stretches.push(stretch)
+    }
+
+    day = days.last + 1
+  }
+
+  stretches
+}
+
+// Returns the index of the hole that the rotation uses, on a day when it moves.
+pub fn position_on(stretches: [Stretch], day: DayNumber) -> Size {
+  stretches[stretches.partition_point(stretch => stretch.days.last < day)].position_on(day)
+}
+
+pub fn is_closed(header: Header, day: DayNumber) -> Bool {
+  header.closures.any(closure => closure.days.has(day))
+}
+
+// Returns the days from `first` until just before a dated line next begins or stops applying.
+fn days_alike(header: Header, first: DayNumber) -> Days {
+  var alike = Days { first, last: last_day }
+  for closure in header.closures { alike = cut_short(alike, closure.days) }
+  alike
+}
+
+// Returns the first days of `alike`, so that either all of them are in `dated` or none is.
+fn cut_short(alike: Days, dated: Days) -> Days {
+  if dated.last < alike.first { return alike }
+  edge = if dated.first > alike.first { dated.first - 1 } else { dated.last }
+  Days { ..alike, last: min(alike.last, edge) }
+}
