@@ -45,7 +45,7 @@ pub fn render(checked: Course, date: Date) -> Text {
 fn row(pin: Pin, unit: Unit) -> List<Text> {
   [
     "{pin.green}",
-    "{pin.position} of {pin.position_count}",
+    if pin.position is some(position) { "{position} of {pin.position_count}" } else { "fixed" },
     "{short(pin.distance)} {unit.symbol}",
     "{short(pin.angle)}°",
     "{short(pin.reference)}°",

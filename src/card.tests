@@ -50,3 +50,10 @@ test "a closed day's card has only the name and the date" {
   expect first_card("course Heron Point\n{closed}")
     == "Heron Point\nClosed on Thursday 1 April 2027\n"
 }
+
+test "a pin's row says that it's fixed, and is measured from its green's reference" {
+  expect first_card("{greens}\npin 8.99 angle 350 on 2027-04-01").lines()[3..5] == [
+    "   10    1 of 1     5.5 m    10°       350°       0°  N",
+    "    2     fixed    8.99 m   350°     12.25°    2.25°  N",
+  ]
+}

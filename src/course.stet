@@ -1,7 +1,7 @@
 // Checks a plan. Cards are made only from a Course, and only this module can make one.
 import time { Date, DayNumber }
 import ./ground { Bearing, Degrees, compass_bearing, touches }
-import ./plan { GreenPlan, Header, Hole, Mistake, Plan, Steep }
+import ./plan { Fixed, GreenPlan, Header, Hole, Mistake, Plan, Steep }
 import ./schedule { Stretch }
 
 // The hole is in the zone or on its edge, on a green that has this reference.
@@ -22,6 +22,8 @@ pub type Problem =
   | no_reference
   | no_holes
   | too_steep(hole: Hole, bearing: Bearing, steep: Steep)
+  | steep_pin(hole: Hole, bearing: Bearing, steep: Steep)
+  | second_pin(day: DayNumber, first_line: Int)
   | before_start(last: DayNumber, start: Date)
 
 pub data Fault { green: Int?, line: Int, problem: Problem }
@@ -86,10 +88,43 @@ pub fn check(plan: Plan) -> Course fails Rejected {
   Course { header: plan.header, greens }
 }
 
+// Returns every fault, in the order of their lines.
 fn faults_in(plan: Plan) -> List<Fault> {
-  plan.header.closures.filter_map(
-    closure => too_early(plan.header, none, closure.line, closure.days.last)
-  ) + plan.greens.flat_map(faults_of)
+  header = plan.header
+  faults = header.closures.filter_map(
+    closure => too_early(header, none, closure.line, closure.days.last)
+  )
+    + plan.greens.flat_map(faults_of)
+    + plan.greens.flat_map(green => dated_faults_of(header, green))
+  faults.sorted_by(fault => fault.line)
+}
+
+fn dated_faults_of(header: Header, green: GreenPlan) -> List<Fault> {
+  green.pins.filter_map(pin => too_early(header, green.number, pin.hole.line, pin.day))
+    + repeated_pins(green)
+    + green.pins.filter_map(pin => misplaced(green, pin))
+}
+
+fn repeated_pins(green: GreenPlan) -> List<Fault> {
+  var faults = List<Fault>()
+  for at, pin in green.pins {
+    first = green.pins[..at].first_where(earlier => earlier.day == pin.day) else continue
+    faults.push(Fault {
+      green: green.number,
+      line: pin.hole.line,
+      problem: :second_pin(pin.day, first.hole.line),
+    })
+  }
+
+  faults
+}
+
+// Returns a fault if the pin is on steep ground.
+fn misplaced(green: GreenPlan, pin: Fixed) -> Fault? {
+  bearing = compass_bearing(try green.reference, pin.hole.angle)
+  steep =
+    try green.zones.first_where(each_zone => each_zone.zone.covers(pin.hole.distance, bearing))
+  Fault { green: green.number, line: pin.hole.line, problem: :steep_pin(pin.hole, bearing, steep) }
 }
 
 // Returns a fault if a dated line, whose last day is `last`, ends before the start.
@@ -175,9 +210,18 @@ pub fn Fault.mistake(self) -> Mistake {
   reason = match @problem {
     :no_reference => "no reference; add its compass bearing on a line like \"reference 350\""
     :no_holes => "no holes; add one on a line like \"hole 5.5 angle 90\""
-    :too_steep(hole, bearing, steep) => "the hole at distance {ground.short(hole.distance)}, compass bearing {ground.short(bearing)}, is in or on the edge of the steep zone on line {steep.line}"
+    :too_steep(hole, bearing, steep) =>
+      "the hole {touching(hole, bearing)} the steep zone on line {steep.line}"
+    :steep_pin(hole, bearing, steep) =>
+      "the pin {touching(hole, bearing)} the steep zone on line {steep.line}"
+    :second_pin(day, first_line) =>
+      "{Date.from_day_number(day)} already has a pin, on line {first_line}"
     :before_start(last, start) => "this ends on {Date.from_day_number(last)}, before the rotation starts on {start}; is the year right?"
   }
 
   Mistake { line: @line, green: @green, reason }
+}
+
+fn touching(hole: Hole, bearing: Bearing) -> Text {
+  "at distance {ground.short(hole.distance)}, compass bearing {ground.short(bearing)}, is in or on the edge of"
 }

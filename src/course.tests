@@ -96,3 +96,30 @@ test "a closure that ends before the start is listed with the other mistakes" {
       `line 5: green 1: no holes; add one on a line like "hole 5.5 angle 90"`,
     ]
 }
+
+test "a pin's mistakes are listed among the steep holes, in the order of their lines" {
+  greens = """
+    green 1
+      reference 350
+      pin 9 angle 30 on 2027-06-12
+      hole 5 angle 10
+      pin 9.01 angle 30 on 2027-06-12
+      pin 9.01 angle 30 on 2027-06-12
+      pin 1 angle 0 on 2027-03-31
+      pin 1 angle 0 on 2027-04-01
+      steep 4 to 9 bearing 340 to 20
+    green 2
+      hole 1 angle 0
+      pin 9 angle 30 on 2027-06-12
+      pin 9 angle 30 on 2026-06-12
+    """
+  expect errors(greens) == [
+    "line 5: green 1: the pin at distance 9, compass bearing 20, is in or on the edge of the steep zone on line 11",
+    "line 6: green 1: the hole at distance 5, compass bearing 0, is in or on the edge of the steep zone on line 11",
+    "line 7: green 1: 2027-06-12 already has a pin, on line 5",
+    "line 8: green 1: 2027-06-12 already has a pin, on line 5",
+    "line 9: green 1: this ends on 2027-03-31, before the rotation starts on 2027-04-01; is the year right?",
+    `line 12: green 2: no reference; add its compass bearing on a line like "reference 350"`,
+    "line 15: green 2: this ends on 2026-06-12, before the rotation starts on 2027-04-01; is the year right?",
+  ]
+}

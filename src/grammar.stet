@@ -1,9 +1,9 @@
 // Says what each line of a rotation file means, as README.md does. It's only for claims, and calls
 // none of the code that reads the file, so that one slip can't change both.
-import time { Date }
+import time { Date, DayNumber }
 import ./dates { Days }
 import ./ground { Degrees, Distance, Number, Zone }
-import ./plan { Closure, GreenPlan, Hole, Steep }
+import ./plan { Closure, Fixed, GreenPlan, Hole, Steep }
 import ./statement { Unit }
 
 // The words of a line, without its comment.
@@ -101,6 +101,13 @@ pub spec fn hole_on(line: Str) -> (Distance, Degrees)? {
   (try distance_in(distance), try degrees_in(angle))
 }
 
+pub spec fn pin_on(line: Str) -> (Distance, Degrees, DayNumber)? {
+  opaque
+  ["pin", distance, "angle", angle, "on", written] = words_on(line) else return none
+  date = try time.parsed_date(written)
+  (try distance_in(distance), try degrees_in(angle), date.day_number())
+}
+
 // A `#` in the course's name doesn't begin a comment.
 pub spec fn is_name_line(line: Str) -> Bool {
   opaque
@@ -115,14 +122,18 @@ pub spec fn is_heading(line: Str) -> Bool {
 }
 
 pub spec fn is_detail(line: Str) -> Bool {
-  reference_on(line) is not none or zone_on(line) is not none or hole_on(line) is not none
+  reference_on(line) is not none
+    or zone_on(line) is not none
+    or hole_on(line) is not none
+    or pin_on(line) is not none
 }
 
 // The line begins with a keyword other than `green`. So even if the rest of it is wrong, it wasn't
 // meant to begin a green.
 pub spec fn has_other_keyword(line: Str) -> Bool {
   opaque
-  words_on(line) is ["course" | "start" | "units" | "closed" | "reference" | "steep" | "hole", ..]
+  words_on(line)
+    is ["course" | "start" | "units" | "closed" | "reference" | "steep" | "hole" | "pin", ..]
 }
 
 // The line is blank, a comment or one of the known kinds, and has nothing that could hide text.
@@ -145,6 +156,7 @@ pub proof fn has_one_meaning(line: Str) {
       + Int(reference_on(line) is not none)
       + Int(zone_on(line) is not none)
       + Int(hole_on(line) is not none)
+      + Int(pin_on(line) is not none)
     <= 1
 }
 
@@ -183,6 +195,15 @@ pub spec fn holes_between(lines: [Str], after: Int, end: Int) -> [Hole] {
   earlier + [Hole { line: end, distance, angle }]
 }
 
+pub spec fn pins_between(lines: [Str], after: Int, end: Int) -> [Fixed] {
+  decreases end
+
+  if not (0 <= after < end <= lines.size and end <= Int.max_value()) { return [] }
+  earlier = pins_between(lines, after, end - 1)
+  (distance, angle, day) = pin_on(lines[end - 1]) else return earlier
+  earlier + [Fixed { hole: Hole { line: end, distance, angle }, day }]
+}
+
 pub spec fn references_between(lines: [Str], after: Int, end: Int) -> [Degrees] {
   decreases end
 
@@ -198,6 +219,7 @@ pub spec fn is_green_through(green: GreenPlan, lines: [Str], end: Int) -> Bool {
     and (every at in green.line..end { green_on(lines[at]) is none and not is_heading(lines[at]) })
     and green.zones == zones_between(lines, green.line, end)
     and green.holes == holes_between(lines, green.line, end)
+    and green.pins == pins_between(lines, green.line, end)
     and references_between(lines, green.line, end)
       == if green.reference is some(bearing) { [bearing] } else { [] }
 }

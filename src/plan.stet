@@ -1,5 +1,5 @@
 // Reads a rotation file as it's written. Whether its holes are safe is left to the course module.
-import time { Date }
+import time { Date, DayNumber }
 import ./dates { Days }
 import ./grammar
 import ./ground { Degrees, Distance, Zone }
@@ -10,12 +10,16 @@ pub data Hole { line: Int, distance: Distance, angle: Degrees }
 
 pub data Steep { line: Int, zone: Zone }
 
+// A hole that a `pin` line fixes for one day.
+pub data Fixed { hole: Hole, day: DayNumber }
+
 pub data GreenPlan {
   number: Int,
   line: Int,
   reference: Degrees? = none,
   zones: List<Steep> = [],
   holes: List<Hole> = [],
+  pins: List<Fixed> = [],
 }
 
 pub data Closure { line: Int, days: Days }
@@ -194,6 +198,7 @@ fn GreenPlan.add(edit self, line: Int, detail: Detail) {
     :reference(bearing) => set_once(edit @reference, bearing, "reference")
     :steep(zone) => @zones.push(Steep { line, zone })
     :hole(distance, angle) => @holes.push(Hole { line, distance, angle })
+    :pin(distance, angle, day) => @pins.push(Fixed { hole: Hole { line, distance, angle }, day })
   }
 }
 

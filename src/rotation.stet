@@ -2,12 +2,14 @@
 import time { Date, DayNumber }
 import ./course { Course, Green }
 import ./ground { Bearing, Degrees, Distance, compass_bearing, touches }
+import ./plan { Hole }
 import ./schedule
 
-// One row of a card. `position` counts from 1, among the green's `position_count` holes.
+// One row of a card. `position` counts from 1, among the green's `position_count` holes. It's
+// none for a hole that's fixed by a `pin` line.
 pub data Pin {
   green: Int,
-  position: Int,
+  position: Int?,
   position_count: Int,
   distance: Distance,
   angle: Degrees,
@@ -28,9 +30,11 @@ spec fn belongs_to(pin: Pin, green: Green) -> Bool {
   pin.green == green.written.number
     and pin.reference == green.reference
     and pin.position_count == green.written.holes.size
-    and 1 <= pin.position <= green.written.holes.size
-    and pin.distance == green.written.holes[pin.position - 1].distance
-    and pin.angle == green.written.holes[pin.position - 1].angle
+    and (if pin.position is some(position) {
+      1 <= position <= green.written.holes.size
+        and pin.distance == green.written.holes[position - 1].distance
+        and pin.angle == green.written.holes[position - 1].angle
+    })
     and pin.bearing.units == (green.reference.units + pin.angle.units) % 36_000
 }
 
@@ -49,11 +53,18 @@ pub fn pins_on(checked: Course, date: Date) -> List<Pin>? {
 }
 
 fn pin_on(green: Green, day: DayNumber) -> Pin {
+  if green.written.pins.first_where(pin => pin.day == day) is some(fixed) {
+    return placed(green, fixed.hole, none)
+  }
+
   index = schedule.position_on(green.stretches, day)
-  hole = green.written.holes[index]
+  placed(green, green.written.holes[index], index + 1)
+}
+
+fn placed(green: Green, hole: Hole, position: Int?) -> Pin {
   Pin {
     green: green.written.number,
-    position: index + 1,
+    position,
     position_count: green.written.holes.size,
     distance: hole.distance,
     angle: hole.angle,
@@ -64,7 +75,7 @@ fn pin_on(green: Green, day: DayNumber) -> Pin {
 
 pub proof fn begins_at_the_first_position(checked: Course) {
   claim if pins_on(checked, checked.header.start) is some(pins) {
-    every pin in pins { pin.position == 1 }
+    every pin in pins { pin.position is none | some(1) }
   }
 }
 
@@ -74,7 +85,8 @@ pub proof fn moves_on_every_day(checked: Course, today: Date, tomorrow: Date, at
   require at < checked.greens.size
 
   claim if pins_on(checked, today) is some(before) and pins_on(checked, tomorrow) is some(after) {
-    after[at].position
-      == if before[at].position == before[at].position_count { 1 } else { before[at].position + 1 }
+    if before[at].position is some(used) and after[at].position is some(next) {
+      next == if used == before[at].position_count { 1 } else { used + 1 }
+    }
   }
 }

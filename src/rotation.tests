@@ -21,7 +21,7 @@ fn pins(date: Str) -> List<Pin> {
   pins_on(course.check(plan.parse(two_greens)), on(date)) else panic("it's never closed")
 }
 
-fn positions(date: Str) -> List<Int> { pins(date).map(pin => pin.position) }
+fn positions(date: Str) -> List<Int?> { pins(date).map(pin => pin.position) }
 
 test "the start date has each green's first hole, by that green's reference" {
   expect pins("2028-02-27") == [
@@ -58,13 +58,14 @@ test "the rotation carries on into later years" {
   expect positions("9999-12-31") == [3, 2]  // This is 2,911,655 days after it.
 }
 
-// Returns the first green's positions for `count` days from `first`, with - for a closed day.
+// Returns the first green's positions for `count` days from `first`, with - for a closed day and
+// F for a fixed hole.
 fn run_of(text: Str, first: Str, count: dates.DayCount) -> Text {
   checked = course.check(plan.parse(text))
   dates.requested([on(first)], count, checked.header.start)
     .map(date => {
-      placed = pins_on(checked, date) else return "-"
-      "{placed[0].position}"
+      rows = pins_on(checked, date) else return "-"
+      if rows[0].position is some(position) { "{position}" } else { "F" }
     })
     .join(" ")
 }
@@ -86,4 +87,15 @@ test "closed days before the start don't count" {
 test "a closure can reach the end of the calendar" {
   expect run_of("closed 2028-02-28 to 9999-12-30\n{two_greens}", "9999-12-30", 2) == "- 2"
   expect run_of("closed 9999-12-31\n{two_greens}", "9999-12-30", 2) == "2 -"
+}
+
+// Puts these lines under the first of the two greens.
+fn with_lines(lines: Str) -> Text { two_greens.replace("green 4", "{lines}\ngreen 4") }
+
+test "a pin holds its own green's rotation, and a closure outranks it" {
+  text = with_lines("pin 7 angle 0 on 2028-03-01\npin 7 angle 0 on 2028-02-27")
+  expect run_of(text, "2028-02-27", 6) == "F 1 2 F 3 1"
+  expect run_of("closed 2028-03-01\n{text}", "2028-02-27", 6) == "F 1 2 - 3 1"
+  expect pins_on(course.check(plan.parse(text)), on("2028-02-28"))?.map(pin => pin.position)
+    == [1, 2]
 }

@@ -16,8 +16,8 @@ fn Stretch.position_on(self, day: DayNumber) -> Size { (@offset + (day - @days.f
 pub fn stretches_of(header: Header, green: GreenPlan) -> List<Stretch> {
   var stretches = List<Stretch>(), day: Int = header.start.day_number(), next: Size = 0
   while day <= last_day {
-    days = days_alike(header, day)
-    if not is_closed(header, day) {
+    days = days_alike(header, green, day)
+    if not is_closed(header, day) and not green.pins.any(pin => pin.day == day) {
       stretch = Stretch { days, count: green.holes.size, offset: next }
       next = stretch.position_on(days.last) + 1
       stretches.push(stretch)
@@ -39,9 +39,13 @@ pub fn is_closed(header: Header, day: DayNumber) -> Bool {
 }
 
 // Returns the days from `first` until just before a dated line next begins or stops applying.
-fn days_alike(header: Header, first: DayNumber) -> Days {
+fn days_alike(header: Header, green: GreenPlan, first: DayNumber) -> Days {
   var alike = Days { first, last: last_day }
   for closure in header.closures { alike = cut_short(alike, closure.days) }
+  for pin in green.pins {
+    alike = cut_short(alike, Days { first: pin.day, last: pin.day })
+  }
+
   alike
 }
 

@@ -1,5 +1,5 @@
 // Reads one line of a rotation file.
-import time { Date }
+import time { Date, DayNumber }
 import ./dates { Days }
 import ./grammar
 import ./ground { Degrees, Distance, Number, Zone }
@@ -15,7 +15,11 @@ pub table Unit | symbol: Str {
 pub type Heading = course(Text) | start(Date) | units(Unit) | closed(Days)
 
 // What a line within a green says.
-pub type Detail = reference(Degrees) | steep(Zone) | hole(distance: Distance, angle: Degrees)
+pub type Detail =
+  | reference(Degrees)
+  | steep(Zone)
+  | hole(distance: Distance, angle: Degrees)
+  | pin(distance: Distance, angle: Degrees, day: DayNumber)
 
 pub type Statement = heading(Heading) | green(Int) | detail(Detail)
 
@@ -31,6 +35,7 @@ table Keyword | example: Str {
   reference   | "reference 350"
   steep       | "steep 4 to 9 bearing 340 to 20"
   hole        | "hole 5.5 angle 90"
+  pin         | "pin 5.5 angle 90 on 2027-06-12"
 }
 
 // The statement has just the values that are written on the line.
@@ -45,6 +50,7 @@ pub spec fn is_what_it_says(parsed: Statement?, line: Str) -> Bool {
     some(:detail(:reference(bearing))) => grammar.reference_on(line) == bearing
     some(:detail(:steep(zone))) => grammar.zone_on(line) == zone
     some(:detail(:hole(distance, angle))) => grammar.hole_on(line) == (distance, angle)
+    some(:detail(:pin(distance, angle, day))) => grammar.pin_on(line) == (distance, angle, day)
   }
 }
 
@@ -62,7 +68,7 @@ pub fn parse(line: Str) -> Statement? {
   words = code.words().list()
   first = try words.first()
   keyword = Keyword.from_name(first)
-    else fail expected("course, start, units, closed, green, reference, steep or hole", first)
+    else fail expected("course, start, units, closed, green, reference, steep, hole or pin", first)
 
   match words[..] {
     // The name is the whole rest of the line, since courses have names such as "Pinehurst #2".
@@ -78,6 +84,8 @@ pub fn parse(line: Str) -> Statement? {
       :detail(:steep(parse_zone(near, far, from, to)))
     ["hole", distance, "angle", angle] =>
       :detail(:hole(parse_distance(distance), parse_degrees(angle)))
+    ["pin", distance, "angle", angle, "on", date] =>
+      :detail(:pin(parse_distance(distance), parse_degrees(angle), parse_date(date).day_number()))
     else => fail BadLine { reason: "expected a line like \"{keyword.example}\"" }
   }
 }

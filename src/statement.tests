@@ -41,7 +41,7 @@ test "a line is never partly read" {
   expect refusal("hole 5 angle 90 degrees") == `expected a line like "hole 5.5 angle 90"`
   expect refusal("hole 5 bearing 90") == `expected a line like "hole 5.5 angle 90"`
   expect refusal("stepe 4 to 9 bearing 340 to 20")
-    == `expected course, start, units, closed, green, reference, steep or hole, but found "stepe"`
+    == `expected course, start, units, closed, green, reference, steep, hole or pin, but found "stepe"`
 }
 
 test "a number that's out of range or would be rounded is refused" {
@@ -121,4 +121,11 @@ test "a closure is one date or a range" {
     == `expected a date such as 2027-04-01, but found "2027-04-31"`
   expect refusal(each("closed 2027-04-02 to", "closed 2027-04-02 2027-04-03"))
     == `expected a line like "closed 2027-04-02 to 2027-04-03"`
+}
+
+test "a pin has one date" {
+  expect parse("pin 8.99 angle 15 on 2027-04-02")
+    == :detail(:pin(8.99, 15, days("2027-04-02", "2027-04-02").first))
+  expect refusal(each("pin 5 angle 15", "pin 5 angle 15 on 2027-04-02 to 2027-04-03"))
+    == `expected a line like "pin 5.5 angle 90 on 2027-06-12"`
 }
