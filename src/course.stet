@@ -1,7 +1,7 @@
 // Checks a plan. Cards are made only from a Course, and only this module can make one.
 import time { Date, DayNumber }
 import ./ground { Bearing, Degrees, compass_bearing, touches }
-import ./plan { Fixed, GreenPlan, Header, Hole, Mistake, Plan, Steep }
+import ./plan { Fixed, GreenPlan, Header, Hole, Mistake, Patch, Plan, Steep }
 import ./schedule { Stretch }
 
 // The hole is in the zone or on its edge, on a green that has this reference.
@@ -23,6 +23,8 @@ pub type Problem =
   | no_holes
   | too_steep(hole: Hole, bearing: Bearing, steep: Steep)
   | steep_pin(hole: Hole, bearing: Bearing, steep: Steep)
+  | resting_pin(hole: Hole, bearing: Bearing, patch: Patch)
+  | no_free_position(day: DayNumber)
   | second_pin(day: DayNumber, first_line: Int)
   | before_start(last: DayNumber, start: Date)
 
@@ -81,7 +83,10 @@ pub fn check(plan: Plan) -> Course fails Rejected {
   var greens = List<Green>()
   for green in plan.greens {
     reference = green.reference else panic("a green with no faults has a reference")
-    stretches = schedule.stretches_of(plan.header, green)
+    stretches = schedule.stretches_of(plan.header, green, reference) catch _ {
+      panic("a green with no faults always has a free position")
+    }
+
     greens.push(Green { written: green, reference, stretches })
   }
 
@@ -96,11 +101,13 @@ fn faults_in(plan: Plan) -> List<Fault> {
   )
     + plan.greens.flat_map(faults_of)
     + plan.greens.flat_map(green => dated_faults_of(header, green))
+    + plan.greens.filter_map(green => blocked(header, green))
   faults.sorted_by(fault => fault.line)
 }
 
 fn dated_faults_of(header: Header, green: GreenPlan) -> List<Fault> {
-  green.pins.filter_map(pin => too_early(header, green.number, pin.hole.line, pin.day))
+  green.patches.filter_map(patch => too_early(header, green.number, patch.line, patch.days.last))
+    + green.pins.filter_map(pin => too_early(header, green.number, pin.hole.line, pin.day))
     + repeated_pins(green)
     + green.pins.filter_map(pin => misplaced(green, pin))
 }
@@ -119,12 +126,31 @@ fn repeated_pins(green: GreenPlan) -> List<Fault> {
   faults
 }
 
-// Returns a fault if the pin is on steep ground.
+// Returns a fault if the pin is on steep ground, or else in a patch that's resting on its day.
 fn misplaced(green: GreenPlan, pin: Fixed) -> Fault? {
-  bearing = compass_bearing(try green.reference, pin.hole.angle)
-  steep =
-    try green.zones.first_where(each_zone => each_zone.zone.covers(pin.hole.distance, bearing))
-  Fault { green: green.number, line: pin.hole.line, problem: :steep_pin(pin.hole, bearing, steep) }
+  hole = pin.hole
+  bearing = compass_bearing(try green.reference, hole.angle)
+  if green.zones.first_where(each_zone => each_zone.zone.covers(hole.distance, bearing))
+      is some(steep) {
+    return Fault { green: green.number, line: hole.line, problem: :steep_pin(hole, bearing, steep) }
+  }
+
+  patch = try green.patches.first_where(
+    each_patch => each_patch.days.has(pin.day) and each_patch.zone.covers(hole.distance, bearing)
+  )
+  Fault { green: green.number, line: hole.line, problem: :resting_pin(hole, bearing, patch) }
+}
+
+// Returns a fault if the rotation ever has nowhere to go. A green with no holes or no reference
+// has its own fault.
+fn blocked(header: Header, green: GreenPlan) -> Fault? {
+  if green.holes.is_empty() { return none }
+  reference = try green.reference
+  _ = schedule.stretches_of(header, green, reference) catch e {
+    return Fault { green: green.number, line: green.line, problem: :no_free_position(e.day) }
+  }
+
+  none
 }
 
 // Returns a fault if a dated line, whose last day is `last`, ends before the start.
@@ -214,6 +240,10 @@ pub fn Fault.mistake(self) -> Mistake {
       "the hole {touching(hole, bearing)} the steep zone on line {steep.line}"
     :steep_pin(hole, bearing, steep) =>
       "the pin {touching(hole, bearing)} the steep zone on line {steep.line}"
+    :resting_pin(hole, bearing, patch) =>
+      "the pin {touching(hole, bearing)} the resting patch on line {patch.line}"
+    :no_free_position(day) =>
+      "no position is free on {Date.from_day_number(day)}, since every hole is in a resting patch"
     :second_pin(day, first_line) =>
       "{Date.from_day_number(day)} already has a pin, on line {first_line}"
     :before_start(last, start) => "this ends on {Date.from_day_number(last)}, before the rotation starts on {start}; is the year right?"

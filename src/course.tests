@@ -123,3 +123,47 @@ test "a pin's mistakes are listed among the steep holes, in the order of their l
     "line 15: green 2: this ends on 2026-06-12, before the rotation starts on 2027-04-01; is the year right?",
   ]
 }
+
+test "a pin can't be in a patch on a day when it's resting, even a closed one" {
+  greens = """
+    closed 2027-05-10
+    green 2
+      reference 135
+      hole 6 angle 90
+      pin 5 angle 240 on 2027-04-30
+      pin 5 angle 240 on 2027-05-01
+      pin 5 angle 240.01 on 2027-05-02
+      pin 5 angle 240 on 2027-05-10
+      pin 5 angle 240 on 2027-05-11
+      pin 3 angle 240 on 2027-05-03
+      avoid 3 to 5 bearing 350 to 15 on 2027-05-01 to 2027-05-10
+      steep 3 to 3 bearing 0 to 360
+    """
+  expect errors(greens) == [
+    "line 8: green 2: the pin at distance 5, compass bearing 15, is in or on the edge of the resting patch on line 13",
+    "line 10: green 2: the pin at distance 5, compass bearing 15, is in or on the edge of the resting patch on line 13",
+    "line 12: green 2: the pin at distance 3, compass bearing 15, is in or on the edge of the steep zone on line 14",
+  ]
+}
+
+test "a green with no free position is reported once, with the first day that needs one" {
+  greens = """
+    closed 2027-04-01
+    green 1
+      reference 0
+      hole 0 angle 180
+      avoid 0 to 1 bearing 10 to 20 on 9999-12-31
+      avoid 0 to 1 bearing 10 to 20 on 2027-03-01 to 2027-04-09
+      avoid 0 to 1 bearing 10 to 20 on 2027-03-01 to 2027-03-31
+      pin 2 angle 0 on 2027-04-02
+    green 2
+      reference 0
+      hole 1 angle 15
+      avoid 0 to 1 bearing 10 to 20 on 9999-12-31
+    """
+  expect errors(greens) == [
+    "line 4: green 1: no position is free on 2027-04-03, since every hole is in a resting patch",
+    "line 9: green 1: this ends on 2027-03-31, before the rotation starts on 2027-04-01; is the year right?",
+    "line 11: green 2: no position is free on 9999-12-31, since every hole is in a resting patch",
+  ]
+}

@@ -3,7 +3,7 @@
 import time { Date, DayNumber }
 import ./dates { Days }
 import ./ground { Degrees, Distance, Number, Zone }
-import ./plan { Closure, Fixed, GreenPlan, Hole, Steep }
+import ./plan { Closure, Fixed, GreenPlan, Hole, Patch, Steep }
 import ./statement { Unit }
 
 // The words of a line, without its comment.
@@ -81,9 +81,8 @@ pub spec fn reference_on(line: Str) -> Degrees? {
   degrees_in(bearing)
 }
 
-pub spec fn zone_on(line: Str) -> Zone? {
-  opaque
-  ["steep", near, "to", far, "bearing", first, "to", last] = words_on(line) else return none
+// The shape of a steep zone or a patch.
+spec fn zone_in(near: [u8], far: [u8], first: [u8], last: [u8]) -> Zone? {
   zone = Zone {
     near: try distance_in(near),
     far: try distance_in(far),
@@ -93,6 +92,19 @@ pub spec fn zone_on(line: Str) -> Zone? {
 
   is_ambiguous = zone.first == zone.last or (zone.first == 360 and zone.last == 0)
   if zone.near <= zone.far and not is_ambiguous { zone } else { none }
+}
+
+pub spec fn zone_on(line: Str) -> Zone? {
+  opaque
+  ["steep", near, "to", far, "bearing", first, "to", last] = words_on(line) else return none
+  zone_in(near, far, first, last)
+}
+
+pub spec fn patch_on(line: Str) -> (Zone, Days)? {
+  opaque
+  words = words_on(line)
+  ["avoid", near, "to", far, "bearing", first, "to", last, "on", ..] = words else return none
+  (try zone_in(near, far, first, last), try days_in(words[9..]))
 }
 
 pub spec fn hole_on(line: Str) -> (Distance, Degrees)? {
@@ -125,6 +137,7 @@ pub spec fn is_detail(line: Str) -> Bool {
   reference_on(line) is not none
     or zone_on(line) is not none
     or hole_on(line) is not none
+    or patch_on(line) is not none
     or pin_on(line) is not none
 }
 
@@ -132,8 +145,10 @@ pub spec fn is_detail(line: Str) -> Bool {
 // meant to begin a green.
 pub spec fn has_other_keyword(line: Str) -> Bool {
   opaque
-  words_on(line)
-    is ["course" | "start" | "units" | "closed" | "reference" | "steep" | "hole" | "pin", ..]
+  words_on(line) is [
+    "course" | "start" | "units" | "closed" | "reference" | "steep" | "hole" | "avoid" | "pin",
+    ..,
+  ]
 }
 
 // The line is blank, a comment or one of the known kinds, and has nothing that could hide text.
@@ -156,6 +171,7 @@ pub proof fn has_one_meaning(line: Str) {
       + Int(reference_on(line) is not none)
       + Int(zone_on(line) is not none)
       + Int(hole_on(line) is not none)
+      + Int(patch_on(line) is not none)
       + Int(pin_on(line) is not none)
     <= 1
 }
@@ -195,6 +211,15 @@ pub spec fn holes_between(lines: [Str], after: Int, end: Int) -> [Hole] {
   earlier + [Hole { line: end, distance, angle }]
 }
 
+pub spec fn patches_between(lines: [Str], after: Int, end: Int) -> [Patch] {
+  decreases end
+
+  if not (0 <= after < end <= lines.size and end <= Int.max_value()) { return [] }
+  earlier = patches_between(lines, after, end - 1)
+  (zone, days) = patch_on(lines[end - 1]) else return earlier
+  earlier + [Patch { line: end, zone, days }]
+}
+
 pub spec fn pins_between(lines: [Str], after: Int, end: Int) -> [Fixed] {
   decreases end
 
@@ -219,6 +244,7 @@ pub spec fn is_green_through(green: GreenPlan, lines: [Str], end: Int) -> Bool {
     and (every at in green.line..end { green_on(lines[at]) is none and not is_heading(lines[at]) })
     and green.zones == zones_between(lines, green.line, end)
     and green.holes == holes_between(lines, green.line, end)
+    and green.patches == patches_between(lines, green.line, end)
     and green.pins == pins_between(lines, green.line, end)
     and references_between(lines, green.line, end)
       == if green.reference is some(bearing) { [bearing] } else { [] }

@@ -10,6 +10,9 @@ pub data Hole { line: Int, distance: Distance, angle: Degrees }
 
 pub data Steep { line: Int, zone: Zone }
 
+// Ground that's rested on these days.
+pub data Patch { line: Int, zone: Zone, days: Days }
+
 // A hole that a `pin` line fixes for one day.
 pub data Fixed { hole: Hole, day: DayNumber }
 
@@ -19,6 +22,7 @@ pub data GreenPlan {
   reference: Degrees? = none,
   zones: List<Steep> = [],
   holes: List<Hole> = [],
+  patches: List<Patch> = [],
   pins: List<Fixed> = [],
 }
 
@@ -198,6 +202,7 @@ fn GreenPlan.add(edit self, line: Int, detail: Detail) {
     :reference(bearing) => set_once(edit @reference, bearing, "reference")
     :steep(zone) => @zones.push(Steep { line, zone })
     :hole(distance, angle) => @holes.push(Hole { line, distance, angle })
+    :avoid(zone, days) => @patches.push(Patch { line, zone, days })
     :pin(distance, angle, day) => @pins.push(Fixed { hole: Hole { line, distance, angle }, day })
   }
 }

@@ -55,7 +55,7 @@ test "a misspelled green line isn't blamed on the green before it" {
   // Pasting can leave a no-break space, and joining two files can leave a byte-order mark.
   word = each("gren", "geren", "\u{a0}green", "\u{feff}green")
   expect mistake_in("{headings}green 4\n{word} 5")
-    == "line 4: expected course, start, units, closed, green, reference, steep, hole or pin, but found \"{word}\""
+    == "line 4: expected course, start, units, closed, green, reference, steep, hole, avoid or pin, but found \"{word}\""
 }
 
 test "nothing may be given twice" {

@@ -99,3 +99,29 @@ test "a pin holds its own green's rotation, and a closure outranks it" {
   expect pins_on(course.check(plan.parse(text)), on("2028-02-28"))?.map(pin => pin.position)
     == [1, 2]
 }
+
+// The first green's holes are 1, 2 and 3 yards out, so a ring rests just the ones that it spans.
+fn rest(near: Int, far: Int, days: Str) -> Text {
+  "avoid {near} to {far} bearing 0 to 360 on {days}\n"
+}
+
+test "a resting position is skipped, and waits for the next round" {
+  expect run_of(with_lines(rest(2, 2, "2028-02-28")), "2028-02-27", 5) == "1 3 1 2 3"
+  expect run_of(with_lines(rest(1, 1, "2028-01-01 to 2028-03-01")), "2028-02-27", 6)
+    == "2 3 2 3 1 2"
+}
+
+test "the only free position is used on days running, and then the green moves on from it" {
+  patches = rest(1, 1, "2028-02-29 to 2028-03-01") + rest(3, 3, "2028-02-29 to 2028-03-02")
+  expect run_of(with_lines(patches), "2028-02-27", 7) == "1 2 2 2 1 2 3"
+}
+
+test "a patch that comes and goes while the rotation waits changes nothing" {
+  lines = rest(0, 3, "2028-02-28 to 2028-02-29") + "pin 7 angle 0 on 2028-02-29"
+  expect run_of("closed 2028-02-28\n{with_lines(lines)}", "2028-02-27", 5) == "1 - F 2 3"
+}
+
+test "a patch can rest for thousands of years" {
+  // The 30th is 2,911,654 days after the start, which is an even number.
+  expect run_of(with_lines(rest(2, 2, "2028-02-27 to 9999-12-30")), "9999-12-29", 3) == "3 1 2"
+}

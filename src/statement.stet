@@ -19,6 +19,7 @@ pub type Detail =
   | reference(Degrees)
   | steep(Zone)
   | hole(distance: Distance, angle: Degrees)
+  | avoid(Zone, Days)
   | pin(distance: Distance, angle: Degrees, day: DayNumber)
 
 pub type Statement = heading(Heading) | green(Int) | detail(Detail)
@@ -35,6 +36,7 @@ table Keyword | example: Str {
   reference   | "reference 350"
   steep       | "steep 4 to 9 bearing 340 to 20"
   hole        | "hole 5.5 angle 90"
+  avoid       | "avoid 0 to 6 bearing 330 to 20 on 2027-05-01 to 2027-05-20"
   pin         | "pin 5.5 angle 90 on 2027-06-12"
 }
 
@@ -50,6 +52,7 @@ pub spec fn is_what_it_says(parsed: Statement?, line: Str) -> Bool {
     some(:detail(:reference(bearing))) => grammar.reference_on(line) == bearing
     some(:detail(:steep(zone))) => grammar.zone_on(line) == zone
     some(:detail(:hole(distance, angle))) => grammar.hole_on(line) == (distance, angle)
+    some(:detail(:avoid(zone, days))) => grammar.patch_on(line) == (zone, days)
     some(:detail(:pin(distance, angle, day))) => grammar.pin_on(line) == (distance, angle, day)
   }
 }
@@ -67,8 +70,10 @@ pub fn parse(line: Str) -> Statement? {
   (code, _) = line.cut('#')
   words = code.words().list()
   first = try words.first()
-  keyword = Keyword.from_name(first)
-    else fail expected("course, start, units, closed, green, reference, steep, hole or pin", first)
+  keyword = Keyword.from_name(first) else fail expected(
+    "course, start, units, closed, green, reference, steep, hole, avoid or pin",
+    first,
+  )
 
   match words[..] {
     // The name is the whole rest of the line, since courses have names such as "Pinehurst #2".
@@ -81,9 +86,13 @@ pub fn parse(line: Str) -> Statement? {
     ["green", number] => :green(parse_green_number(number))
     ["reference", bearing] => :detail(:reference(parse_degrees(bearing)))
     ["steep", near, "to", far, "bearing", from, "to", to] =>
-      :detail(:steep(parse_zone(near, far, from, to)))
+      :detail(:steep(parse_zone(keyword, near, far, from, to)))
     ["hole", distance, "angle", angle] =>
       :detail(:hole(parse_distance(distance), parse_degrees(angle)))
+    ["avoid", near, "to", far, "bearing", from, "to", to, "on", date] =>
+      :detail(:avoid(parse_zone(keyword, near, far, from, to), parse_days(date, date)))
+    ["avoid", near, "to", far, "bearing", from, "to", to, "on", since, "to", until] =>
+      :detail(:avoid(parse_zone(keyword, near, far, from, to), parse_days(since, until)))
     ["pin", distance, "angle", angle, "on", date] =>
       :detail(:pin(parse_distance(distance), parse_degrees(angle), parse_date(date).day_number()))
     else => fail BadLine { reason: "expected a line like \"{keyword.example}\"" }
@@ -156,7 +165,7 @@ fn parse_degrees(word: Str) -> Degrees {
   fail expected("0 to 360 degrees, with at most two decimals", word)
 }
 
-fn parse_zone(near: Str, far: Str, first: Str, last: Str) -> Zone {
+fn parse_zone(keyword: Keyword, near: Str, far: Str, first: Str, last: Str) -> Zone {
   zone = Zone {
     near: parse_distance(near),
     far: parse_distance(far),
@@ -166,7 +175,9 @@ fn parse_zone(near: Str, far: Str, first: Str, last: Str) -> Zone {
 
   // Such a zone would cover nothing, and so let every hole through.
   if zone.near > zone.far {
-    fail BadLine { reason: "the nearer distance comes first, as in \"steep {far} to {near}\"" }
+    fail BadLine {
+      reason: "the nearer distance comes first, as in \"{keyword.name} {far} to {near}\"",
+    }
   }
 
   if zone.first == zone.last or (zone.first == 360 and zone.last == 0) {

@@ -41,7 +41,7 @@ test "a line is never partly read" {
   expect refusal("hole 5 angle 90 degrees") == `expected a line like "hole 5.5 angle 90"`
   expect refusal("hole 5 bearing 90") == `expected a line like "hole 5.5 angle 90"`
   expect refusal("stepe 4 to 9 bearing 340 to 20")
-    == `expected course, start, units, closed, green, reference, steep, hole or pin, but found "stepe"`
+    == `expected course, start, units, closed, green, reference, steep, hole, avoid or pin, but found "stepe"`
 }
 
 test "a number that's out of range or would be rounded is refused" {
@@ -128,4 +128,28 @@ test "a pin has one date" {
     == :detail(:pin(8.99, 15, days("2027-04-02", "2027-04-02").first))
   expect refusal(each("pin 5 angle 15", "pin 5 angle 15 on 2027-04-02 to 2027-04-03"))
     == `expected a line like "pin 5.5 angle 90 on 2027-06-12"`
+}
+
+test "a patch is a zone with days" {
+  zone = Zone { near: 0, far: 6.5, first: 330, last: 20 }
+  expect parse("avoid 0 to 6.5 bearing 330 to 20 on 2027-05-01")
+    == :detail(:avoid(zone, days("2027-05-01", "2027-05-01")))
+  expect parse("avoid 0 to 6.5 bearing 330 to 20 on 2027-05-01 to 2027-05-20")
+    == :detail(:avoid(zone, days("2027-05-01", "2027-05-20")))
+  expect refusal("avoid 0 to 6.5 bearing 330 to 20 on 2027-05-20 to 2027-05-01")
+    == "2027-05-20 to 2027-05-01 ends before it begins"
+  expect refusal("avoid 0 to 6.5 bearing 330 to 20")
+    == "expected a line like \"{Keyword.avoid.example}\""
+}
+
+test "a patch's shape is refused for the same reasons as a steep zone's" {
+  shape = each(
+    "9 to 4 bearing 10 to 20",
+    "4 to 9 bearing 90 to 90",
+    "4 to 9 bearing 360 to 0",
+    "4 to 9.001 bearing 0 to 361",
+  )
+  reason = refusal("steep {shape}")
+  expect reason != "accepted"
+  expect refusal("avoid {shape} on 2027-05-01") == reason.replace("steep", "avoid")
 }
