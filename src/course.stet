@@ -2,6 +2,7 @@
 import time { Date, DayNumber }
 import ./ground { Bearing, Degrees, compass_bearing, touches }
 import ./plan { Fixed, GreenPlan, Header, Hole, Mistake, Patch, Plan, Steep }
+import ./rules { is_blocked, rests }
 import ./schedule { Stretch }
 
 // The hole is in the zone or on its edge, on a green that has this reference.
@@ -15,8 +16,11 @@ pub type Green {
   pub readonly stretches: List<Stretch>,
 }
   claim @written.reference == @reference and is_sound(@written)
+  claim every pin in @written.pins { not is_misplaced(@written, pin) }
 
 pub type Course { pub readonly header: Header, pub readonly greens: List<Green> }
+  claim every green in @greens { schedule.are_right(green.stretches, @header, green.written) }
+  claim every green in @greens { is_never_blocked(@header, green.written) }
 
 pub type Problem =
   | no_reference
@@ -39,6 +43,41 @@ spec fn is_sound(green: GreenPlan) -> Bool {
   }
 }
 
+// The pin is on steep ground, or in a patch that's resting on its day.
+pub spec fn is_misplaced(green: GreenPlan, pin: Fixed) -> Bool {
+  green.reference is some(reference)
+    and ((any steep in green.zones { is_steep(pin.hole, reference, steep) })
+      or any patch in green.patches { rests(patch, green, pin.hole, pin.day) })
+}
+
+// The pin at this index isn't the green's first for its day.
+spec fn is_repeat(green: GreenPlan, at: Int) -> Bool {
+  0 <= at < green.pins.size
+    and any earlier in 0..at { green.pins[earlier].day == green.pins[at].day }
+}
+
+// None of the green's patches or pins is a mistake.
+spec fn has_sound_dates(header: Header, green: GreenPlan) -> Bool {
+  (every patch in green.patches { patch.days.last >= header.start.day_number() })
+    and every at, pin in green.pins {
+      pin.day >= header.start.day_number()
+        and not is_repeat(green, at)
+        and not is_misplaced(green, pin)
+    }
+}
+
+pub spec fn is_never_blocked(header: Header, green: GreenPlan) -> Bool {
+  every day: DayNumber { not is_blocked(header, green, day) }
+}
+
+spec fn is_acceptable(plan: Plan) -> Bool {
+  header = plan.header
+  (every closure in header.closures { closure.days.last >= header.start.day_number() })
+    and every green in plan.greens {
+      is_sound(green) and has_sound_dates(header, green) and is_never_blocked(header, green)
+    }
+}
+
 spec fn steep_lines(holes: [Hole], reference: Degrees, zones: [Steep]) -> [Int] {
   holes.filter(hole => zones.any(steep => is_steep(hole, reference, steep))).map(hole => hole.line)
 }
@@ -59,26 +98,122 @@ pub spec fn is_reported(green: GreenPlan, faults: [Fault]) -> Bool {
   }
 }
 
-// Fails with the faults of every green, so that they can all be mended at once.
-pub fn check(plan: Plan) -> Course fails Rejected {
-  claim succeeds
-    == ((every green in plan.greens { is_sound(green) }) and every closure in plan.header.closures {
-      closure.days.last >= plan.header.start.day_number()
-    })
+// A fault says that this line, of this green or of none, ends before the start, if it does.
+spec fn is_reported_if_early(
+  header: Header,
+  green: Int?,
+  line: Int,
+  last: DayNumber,
+  faults: [Fault],
+) -> Bool {
+  last >= header.start.day_number()
+    or faults.has(Fault { green, line, problem: :before_start(last, header.start) })
+}
 
+// The faults name each mistake in the green's patches and pins.
+spec fn are_dates_reported(header: Header, green: GreenPlan, faults: [Fault]) -> Bool {
+  (every patch in green.patches {
+    is_reported_if_early(header, green.number, patch.line, patch.days.last, faults)
+  })
+    and (every pin in green.pins {
+      is_reported_if_early(header, green.number, pin.hole.line, pin.day, faults)
+    })
+    and (every at, pin in green.pins {
+      if is_repeat(green, at) {
+        any fault in faults {
+          fault.green == green.number
+            and fault.line == pin.hole.line
+            and fault.problem is :second_pin(_, _)
+        }
+      }
+    })
+    and every pin in green.pins {
+      if is_misplaced(green, pin) {
+        any fault in faults { is_about_misplaced(fault, green, pin) }
+      }
+    }
+}
+
+// The fault names the pin, its true compass bearing, and a zone or a resting patch that it's in.
+spec fn is_about_misplaced(fault: Fault, green: GreenPlan, pin: Fixed) -> Bool {
+  reference = green.reference else return false
+  direction = (reference.units + pin.hole.angle.units) % 36_000
+  fault.green == green.number and fault.line == pin.hole.line and match fault.problem {
+    :steep_pin(hole, bearing, steep) => hole == pin.hole
+      and bearing.units == direction
+      and green.zones.has(steep)
+      and is_steep(hole, reference, steep)
+    :resting_pin(hole, bearing, patch) => hole == pin.hole
+      and bearing.units == direction
+      and green.patches.has(patch)
+      and rests(patch, green, hole, pin.day)
+    else => false
+  }
+}
+
+// The fault names the green's own line, and the first day on which it has no free position.
+spec fn is_about_blocked(fault: Fault, header: Header, green: GreenPlan) -> Bool {
+  fault.green == green.number
+    and fault.line == green.line
+    and fault.problem is :no_free_position(day)
+    and is_blocked(header, green, day)
+    and every earlier in header.start.day_number()..day { not is_blocked(header, green, earlier) }
+}
+
+spec fn is_reported_if_blocked(header: Header, green: GreenPlan, faults: [Fault]) -> Bool {
+  green.reference is none
+    or green.holes.is_empty()
+    or is_never_blocked(header, green)
+    or any fault in faults { is_about_blocked(fault, header, green) }
+}
+
+// Every mistake in the plan has a fault.
+spec fn are_all_reported(plan: Plan, faults: [Fault]) -> Bool {
+  header = plan.header
+  (every closure in header.closures {
+    is_reported_if_early(header, none, closure.line, closure.days.last, faults)
+  })
+    and (every green in plan.greens { is_reported(green, faults) })
+    and (every green in plan.greens { are_dates_reported(header, green, faults) })
+    and every green in plan.greens { is_reported_if_blocked(header, green, faults) }
+}
+
+// What's reported in `faults` is reported in any list that has all of them.
+proof fn stay_reported(plan: Plan, faults: [Fault], more: [Fault]) {
+  require every fault in faults { more.has(fault) }
+  claim every green in plan.greens {
+    (if is_reported(green, faults) { is_reported(green, more) })
+      and (if are_dates_reported(plan.header, green, faults) {
+        are_dates_reported(plan.header, green, more)
+      })
+      and if is_reported_if_blocked(plan.header, green, faults) {
+        is_reported_if_blocked(plan.header, green, more)
+      }
+  }
+}
+
+// Fails with every fault, in the order of their lines, so that they can all be mended at once.
+pub fn check(plan: Plan) -> Course fails Rejected {
+  claim succeeds == is_acceptable(plan)
   claim if succeeds {
     result.header == plan.header
       and result.greens.size == plan.greens.size
       and every at, green in result.greens { green.written == plan.greens[at] }
   }
 
-  claim if fails Rejected { faults: reported } { reported == faults_in(plan) }
   claim if fails Rejected { faults: reported } {
-    every green in plan.greens { is_reported(green, reported) }
+    is_permutation(reported, faults_in(plan))
+      and every at in 1..reported.size { reported[at - 1].line <= reported[at].line }
   }
 
+  claim if fails Rejected { faults: reported } { are_all_reported(plan, reported) }
+
   faults = faults_in(plan)
-  if not faults.is_empty() { fail Rejected { faults } }
+  if not faults.is_empty() {
+    in_order = faults.sorted_by(fault => fault.line)
+    proof stay_reported(plan, faults_in(plan), in_order)
+    fail Rejected { faults: in_order }
+  }
 
   var greens = List<Green>()
   for green in plan.greens {
@@ -93,19 +228,42 @@ pub fn check(plan: Plan) -> Course fails Rejected {
   Course { header: plan.header, greens }
 }
 
-// Returns every fault, in the order of their lines.
+spec fn is_undated(fault: Fault) -> Bool {
+  fault.problem is :no_reference | :no_holes | :too_steep(_, _, _)
+}
+
 fn faults_in(plan: Plan) -> List<Fault> {
+  claim result.is_empty() == is_acceptable(plan)
+  claim are_all_reported(plan, result)
+
+  // Nothing is added to a green's own faults but mistakes in the dates, and none is lost.
+  claim result.filter(fault => is_undated(fault)) == plan.greens.flat_map(faults_of)
+
   header = plan.header
-  faults = header.closures.filter_map(
-    closure => too_early(header, none, closure.line, closure.days.last)
-  )
-    + plan.greens.flat_map(faults_of)
-    + plan.greens.flat_map(green => dated_faults_of(header, green))
-    + plan.greens.filter_map(green => blocked(header, green))
-  faults.sorted_by(fault => fault.line)
+  closures =
+    header.closures.filter_map(closure => too_early(header, none, closure.line, closure.days.last))
+  undated = plan.greens.flat_map(faults_of)
+  dated = plan.greens.flat_map(green => dated_faults_of(header, green))
+  stuck = plan.greens.filter_map(green => blocked(header, green))
+  prove every green in plan.greens { is_reported(green, undated) }
+  prove every green in plan.greens { are_dates_reported(header, green, dated) }
+  prove every green in plan.greens { is_reported_if_blocked(header, green, stuck) }
+  spec all = closures + undated + dated + stuck
+  proof stay_reported(plan, undated, all)
+  proof stay_reported(plan, dated, all)
+  proof stay_reported(plan, stuck, all)
+  prove closures.filter(fault => is_undated(fault)).is_empty()
+  prove dated.filter(fault => is_undated(fault)).is_empty()
+  prove stuck.filter(fault => is_undated(fault)).is_empty()
+  prove undated.filter(fault => is_undated(fault)) == undated
+  closures + undated + dated + stuck
 }
 
 fn dated_faults_of(header: Header, green: GreenPlan) -> List<Fault> {
+  claim result.is_empty() == has_sound_dates(header, green)
+  claim are_dates_reported(header, green, result)
+  claim every fault in result { not is_undated(fault) }
+
   green.patches.filter_map(patch => too_early(header, green.number, patch.line, patch.days.last))
     + green.pins.filter_map(pin => too_early(header, green.number, pin.hole.line, pin.day))
     + repeated_pins(green)
@@ -113,6 +271,18 @@ fn dated_faults_of(header: Header, green: GreenPlan) -> List<Fault> {
 }
 
 fn repeated_pins(green: GreenPlan) -> List<Fault> {
+  claim every at, pin in green.pins {
+    if is_repeat(green, at) {
+      any fault in result { fault.line == pin.hole.line }
+    }
+  }
+
+  claim every fault in result {
+    fault.green == green.number
+      and fault.problem is :second_pin(_, _)
+      and any at, pin in green.pins { is_repeat(green, at) and fault.line == pin.hole.line }
+  }
+
   var faults = List<Fault>()
   for at, pin in green.pins {
     first = green.pins[..at].first_where(earlier => earlier.day == pin.day) else continue
@@ -128,6 +298,9 @@ fn repeated_pins(green: GreenPlan) -> List<Fault> {
 
 // Returns a fault if the pin is on steep ground, or else in a patch that's resting on its day.
 fn misplaced(green: GreenPlan, pin: Fixed) -> Fault? {
+  claim (result is not none) == is_misplaced(green, pin)
+  claim if result is some(fault) { is_about_misplaced(fault, green, pin) }
+
   hole = pin.hole
   bearing = compass_bearing(try green.reference, hole.angle)
   if green.zones.first_where(each_zone => each_zone.zone.covers(hole.distance, bearing))
@@ -144,6 +317,10 @@ fn misplaced(green: GreenPlan, pin: Fixed) -> Fault? {
 // Returns a fault if the rotation ever has nowhere to go. A green with no holes or no reference
 // has its own fault.
 fn blocked(header: Header, green: GreenPlan) -> Fault? {
+  claim (result is none)
+    == (green.reference is none or green.holes.is_empty() or is_never_blocked(header, green))
+  claim if result is some(fault) { is_about_blocked(fault, header, green) }
+
   if green.holes.is_empty() { return none }
   reference = try green.reference
   _ = schedule.stretches_of(header, green, reference) catch e {
@@ -161,7 +338,7 @@ fn too_early(header: Header, green: Int?, line: Int, last: DayNumber) -> Fault? 
 
 fn faults_of(green: GreenPlan) -> List<Fault> {
   claim result.is_empty() == is_sound(green)
-  claim every fault in result { fault.green == green.number }
+  claim every fault in result { fault.green == green.number and is_undated(fault) }
   claim (green.reference is none)
     == result.has(Fault { green: green.number, line: green.line, problem: :no_reference })
   claim green.holes.is_empty()

@@ -1,8 +1,9 @@
 // Works out where every hole goes on a date.
 import time { Date, DayNumber }
 import ./course { Course, Green }
-import ./ground { Bearing, Degrees, Distance, compass_bearing, touches }
-import ./plan { Hole }
+import ./ground { Bearing, Degrees, Distance, Zone, compass_bearing, touches }
+import ./plan { GreenPlan, Header, Hole }
+import ./rules { last_used }
 import ./schedule
 
 // One row of a card. `position` counts from 1, among the green's `position_count` holes. It's
@@ -17,46 +18,68 @@ pub data Pin {
   bearing: Bearing,
 }
 
-// The pin is safe whether the crew finds it by the compass, or by its angle from the reference.
-spec fn is_safe(pin: Pin, green: Green) -> Bool {
-  every steep in green.written.zones {
-    not touches(steep.zone, pin.distance, pin.bearing.units)
-      and not touches(steep.zone, pin.distance, pin.reference.units + pin.angle.units)
+// The pin is clear of the zone whether the crew finds it by the compass, or by its angle from the
+// reference.
+spec fn is_clear_of(pin: Pin, zone: Zone) -> Bool {
+  not touches(zone, pin.distance, pin.bearing.units)
+    and not touches(zone, pin.distance, pin.reference.units + pin.angle.units)
+}
+
+spec fn is_safe(pin: Pin, green: GreenPlan, day: Int) -> Bool {
+  (every steep in green.zones { is_clear_of(pin, steep.zone) }) and every patch in green.patches {
+    if rules.is_during(day, patch.days) { is_clear_of(pin, patch.zone) }
   }
 }
 
-// The pin is the hole that its position names, and is measured from this green's reference.
-spec fn belongs_to(pin: Pin, green: Green) -> Bool {
-  pin.green == green.written.number
-    and pin.reference == green.reference
-    and pin.position_count == green.written.holes.size
-    and (if pin.position is some(position) {
-      1 <= position <= green.written.holes.size
-        and pin.distance == green.written.holes[position - 1].distance
-        and pin.angle == green.written.holes[position - 1].angle
-    })
-    and pin.bearing.units == (green.reference.units + pin.angle.units) % 36_000
+spec fn is_at(pin: Pin, hole: Hole) -> Bool {
+  pin.distance == hole.distance and pin.angle == hole.angle
+}
+
+// The pin is the green's fixed hole for the day, or else the one that the rotation's rules give.
+// It's measured from this green's reference.
+spec fn belongs_to(pin: Pin, header: Header, green: GreenPlan, day: Int) -> Bool {
+  pin.green == green.number
+    and green.reference == pin.reference
+    and pin.position_count == green.holes.size
+    and pin.bearing.units == (pin.reference.units + pin.angle.units) % 36_000
+    and if pin.position is some(position) {
+      not rules.has_pin(green, day)
+        and position == last_used(header, green, day) + 1
+        and 1 <= position <= green.holes.size
+        and is_at(pin, green.holes[position - 1])
+    } else {
+      any fixed in green.pins { fixed.day == day and is_at(pin, fixed.hole) }
+    }
 }
 
 // Returns a pin for each green, in the file's order, or none if the course is closed.
 pub fn pins_on(checked: Course, date: Date) -> List<Pin>? {
   require date.day_number() >= checked.header.start.day_number()
+  claim (result is none) == rules.is_closed(checked.header, date.day_number())
   claim if result is some(pins) {
-    pins.size == checked.greens.size
-      and (every at, pin in pins { belongs_to(pin, checked.greens[at]) })
-      and every at, pin in pins { is_safe(pin, checked.greens[at]) }
+    pins.size == checked.greens.size and every at, pin in pins {
+      belongs_to(pin, checked.header, checked.greens[at].written, date.day_number())
+        and is_safe(pin, checked.greens[at].written, date.day_number())
+    }
   }
 
   day = date.day_number()
   if schedule.is_closed(checked.header, day) { return none }
-  checked.greens.map(green => pin_on(green, day))
+  checked.greens.map(green => pin_on(checked.header, green, day))
 }
 
-fn pin_on(green: Green, day: DayNumber) -> Pin {
+fn pin_on(header: Header, green: Green, day: DayNumber) -> Pin {
+  proved require day >= header.start.day_number() and not rules.is_closed(header, day)
+  proved require schedule.are_right(green.stretches, header, green.written)
+  proved require course.is_never_blocked(header, green.written)
+  claim belongs_to(result, header, green.written, day)
+  claim is_safe(result, green.written, day)
+
   if green.written.pins.first_where(pin => pin.day == day) is some(fixed) {
     return placed(green, fixed.hole, none)
   }
 
+  proof rules.takes_a_free_position(header, green.written, day)
   index = schedule.position_on(green.stretches, day)
   placed(green, green.written.holes[index], index + 1)
 }
@@ -73,16 +96,20 @@ fn placed(green: Green, hole: Hole, position: Int?) -> Pin {
   }
 }
 
-pub proof fn begins_at_the_first_position(checked: Course) {
-  claim if pins_on(checked, checked.header.start) is some(pins) {
-    every pin in pins { pin.position is none | some(1) }
-  }
+pub proof fn begins_at_the_first_position(checked: Course, at: Size) {
+  spec start = checked.header.start
+
+  require at < checked.greens.size
+  require rules.is_free(checked.greens[at].written, 0, start.day_number())
+
+  claim if pins_on(checked, start) is some(pins) { pins[at].position is none | some(1) }
 }
 
+// A green with no patches takes its positions in turn, on days running.
 pub proof fn moves_on_every_day(checked: Course, today: Date, tomorrow: Date, at: Size) {
   require today.day_number() >= checked.header.start.day_number()
   require tomorrow.day_number() == today.day_number() + 1
-  require at < checked.greens.size
+  require at < checked.greens.size and checked.greens[at].written.patches.is_empty()
 
   claim if pins_on(checked, today) is some(before) and pins_on(checked, tomorrow) is some(after) {
     if before[at].position is some(used) and after[at].position is some(next) {

@@ -4,6 +4,7 @@ import time { DayNumber }
 import ./dates { Days }
 import ./ground { Degrees, compass_bearing }
 import ./plan { GreenPlan, Header }
+import ./rules { is_blocked, is_during, is_free, last_used, should_move }
 
 // This is 31 December 9999.
 const last_day: DayNumber = 2_932_896
@@ -16,21 +17,102 @@ fn Stretch.position_on(self, day: DayNumber) -> Size {
   @free[(@offset + (day - @days.first)) % @free.size]
 }
 
+// On each of its days, the rotation moves, and the stretch has the position that the rules give.
+spec fn Stretch.is_right(self, header: Header, green: GreenPlan) -> Bool {
+  @free.size > 0 and every day in @days.first..=@days.last {
+    @free[(@offset + (day - @days.first)) % @free.size] == last_used(header, green, day)
+  }
+}
+
+pub spec fn are_in_order(stretches: [Stretch]) -> Bool {
+  every at, stretch in stretches {
+    stretch.days.first <= stretch.days.last
+      and stretch.free.size > 0
+      and every earlier in 0..at { stretches[earlier].days.last < stretch.days.first }
+  }
+}
+
+// The stretches are right and in order, and have every day before `end` on which the green moves.
+pub spec fn are_right_before(
+  stretches: [Stretch],
+  header: Header,
+  green: GreenPlan,
+  end: Int,
+) -> Bool {
+  (every stretch in stretches { stretch.is_right(header, green) and stretch.days.last < end })
+    and are_in_order(stretches)
+    and every day in header.start.day_number()..end {
+      if should_move(header, green, day) {
+        any stretch in stretches { is_during(day, stretch.days) }
+      }
+    }
+}
+
+pub spec fn are_right(stretches: [Stretch], header: Header, green: GreenPlan) -> Bool {
+  are_right_before(stretches, header, green, last_day + 1)
+}
+
+// These are all of the day's free positions, in order.
+spec fn are_the_free(free: [Size], green: GreenPlan, day: Int) -> Bool {
+  (every k, at in free {
+    is_free(green, at, day) and every earlier in 0..k { free[earlier] < at }
+  })
+    and every at in 0..green.holes.size {
+      if is_free(green, at, day) { free.has(at) }
+    }
+}
+
+// All of these days are like the first, in whether the green moves and in what's free.
+spec fn are_alike(header: Header, green: GreenPlan, days: Days) -> Bool {
+  every day in days.first..=days.last {
+    should_move(header, green, day) == should_move(header, green, days.first)
+      and every at in 0..green.holes.size {
+        is_free(green, at, day) == is_free(green, at, days.first)
+      }
+  }
+}
+
+// Either all of `days` are in `dated`, or none is.
+spec fn is_all_or_none(days: Days, dated: Days) -> Bool {
+  dated.last < days.first
+    or days.last < dated.first
+    or (dated.first <= days.first and days.last <= dated.last)
+}
+
 // The first day on which a green's rotation should move, and has nowhere to go.
 pub data NoFreePosition { day: DayNumber }
 
 // Returns a stretch for every day on which the green's rotation moves, in the order of their dates.
 pub fn stretches_of(header: Header, green: GreenPlan, reference: Degrees) -> List<Stretch>
     fails NoFreePosition {
+  proved require green.reference == reference
+  claim succeeds == every day: DayNumber { not is_blocked(header, green, day) }
+  claim if succeeds { are_right(result, header, green) }
+  claim if fails NoFreePosition { day: named } {
+    is_blocked(header, green, named) and every earlier in header.start.day_number()..named {
+      not is_blocked(header, green, earlier)
+    }
+  }
+
   var stretches = List<Stretch>(), day: Int = header.start.day_number(), next = 0
   while day <= last_day {
+    invariant header.start.day_number() <= day <= last_day + 1
+    invariant next == last_used(header, green, day - 1) + 1
+    invariant are_right_before(stretches, header, green, day)
+    invariant every earlier in header.start.day_number()..day {
+      not is_blocked(header, green, earlier)
+    }
+
     days = days_alike(header, green, day)
     if not is_closed(header, day) and not green.pins.any(pin => pin.day == day) {
       free = free_positions(green, reference, day)
       if free.is_empty() { fail NoFreePosition { day } }
       stretch = Stretch { days, free, offset: free.find_where(at => at >= next) else 0 }
+      proof goes_round(header, green, stretch, days.last)
       next = stretch.position_on(days.last) + 1
       stretches.push(stretch)
+    } else {
+      proof waits(header, green, day, days.last)
     }
 
     day = days.last + 1
@@ -40,9 +122,20 @@ pub fn stretches_of(header: Header, green: GreenPlan, reference: Degrees) -> Lis
 }
 
 fn free_positions(green: GreenPlan, reference: Degrees, day: DayNumber) -> List<Size> {
+  proved require green.reference == reference
+  claim are_the_free(result, green, day)
+
   resting = green.patches.filter(patch => patch.days.has(day))
   var free = List<Size>()
   for at, hole in green.holes {
+    invariant every k, kept in free {
+      kept < at and is_free(green, kept, day) and every earlier in 0..k { free[earlier] < kept }
+    }
+
+    invariant every done in 0..at {
+      if is_free(green, done, day) { free.has(done) }
+    }
+
     bearing = compass_bearing(reference, hole.angle)
     if not resting.any(patch => patch.zone.covers(hole.distance, bearing)) { free.push(at) }
   }
@@ -52,19 +145,50 @@ fn free_positions(green: GreenPlan, reference: Degrees, day: DayNumber) -> List<
 
 // Returns the index of the hole that the rotation uses, on a day when it moves.
 pub fn position_on(stretches: [Stretch], day: DayNumber) -> Size {
+  proved require are_in_order(stretches)
+    and any stretch in stretches { is_during(day, stretch.days) }
+  claim any stretch in stretches {
+    is_during(day, stretch.days) and result == stretch.position_on(day)
+  }
+
   stretches[stretches.partition_point(stretch => stretch.days.last < day)].position_on(day)
 }
 
 pub fn is_closed(header: Header, day: DayNumber) -> Bool {
+  claim result == rules.is_closed(header, day)
+
   header.closures.any(closure => closure.days.has(day))
 }
 
 // Returns the days from `first` until just before a dated line next begins or stops applying.
 fn days_alike(header: Header, green: GreenPlan, first: DayNumber) -> Days {
+  claim result.first == first and first <= result.last
+  claim if first >= header.start.day_number() { are_alike(header, green, result) }
+
   var alike = Days { first, last: last_day }
-  for closure in header.closures { alike = cut_short(alike, closure.days) }
-  for patch in green.patches { alike = cut_short(alike, patch.days) }
-  for pin in green.pins {
+  for at, closure in header.closures {
+    invariant alike.first == first and first <= alike.last
+    invariant every done in header.closures[..at] { is_all_or_none(alike, done.days) }
+
+    alike = cut_short(alike, closure.days)
+  }
+
+  for at, patch in green.patches {
+    invariant alike.first == first and first <= alike.last
+    invariant every done in header.closures { is_all_or_none(alike, done.days) }
+    invariant every done in green.patches[..at] { is_all_or_none(alike, done.days) }
+
+    alike = cut_short(alike, patch.days)
+  }
+
+  for at, pin in green.pins {
+    invariant alike.first == first and first <= alike.last
+    invariant every done in header.closures { is_all_or_none(alike, done.days) }
+    invariant every done in green.patches { is_all_or_none(alike, done.days) }
+    invariant every done in green.pins[..at] {
+      is_all_or_none(alike, Days { first: done.day, last: done.day })
+    }
+
     alike = cut_short(alike, Days { first: pin.day, last: pin.day })
   }
 
@@ -76,4 +200,49 @@ fn cut_short(alike: Days, dated: Days) -> Days {
   if dated.last < alike.first { return alike }
   edge = if dated.first > alike.first { dated.first - 1 } else { dated.last }
   Days { ..alike, last: min(alike.last, edge) }
+}
+
+// While the rotation doesn't move, the green keeps the position that it last used.
+proof fn waits(header: Header, green: GreenPlan, first: Int, last: Int) {
+  require first - 1 <= last and every day in first..=last { not should_move(header, green, day) }
+  decreases last - first + 1
+  claim last_used(header, green, last) == last_used(header, green, first - 1)
+
+  if last >= first { waits(header, green, first, last - 1) }
+}
+
+// The rules' next position is the first in `free` that's after `used`, or else the first of all.
+proof fn next_in_list(green: GreenPlan, free: [Size], used: Int, day: Int, k: Int) {
+  require are_the_free(free, green, day) and 0 <= k < free.size and used >= -1
+  require if free[k] > used {
+    k == 0 or free[k - 1] <= used
+  } else {
+    k == 0 and free[free.size - 1] <= used
+  }
+
+  claim rules.next_free(green, used, day) == free[k]
+}
+
+// A stretch of like days that begins at the right position is right as far as `last`.
+proof fn goes_round(header: Header, green: GreenPlan, stretch: Stretch, last: Int) {
+  spec first = stretch.days.first
+  spec free = stretch.free
+
+  require is_during(last, stretch.days) and are_alike(header, green, stretch.days)
+  require should_move(header, green, first) and are_the_free(free, green, first) and free.size > 0
+  require stretch.offset == (free.find_where(at => at > last_used(header, green, first - 1)) else 0)
+  decreases last - first
+
+  claim every day in first..=last {
+    free[(stretch.offset + (day - first)) % free.size] == last_used(header, green, day)
+  }
+
+  if last > first { goes_round(header, green, stretch, last - 1) }
+  spec k = (stretch.offset + (last - first)) % free.size
+  prove are_the_free(free, green, last)
+  prove if last > first {
+    (stretch.offset + (last - 1 - first)) % free.size == if k == 0 { free.size - 1 } else { k - 1 }
+  }
+
+  next_in_list(green, free, last_used(header, green, last - 1), last, k)
 }
