@@ -16,7 +16,9 @@ pub type Green {
   pub readonly stretches: List<Stretch>,
 }
   claim @written.reference == @reference and is_sound(@written)
-  claim every pin in @written.pins { not is_misplaced(@written, pin) }
+  claim every at, pin in @written.pins {
+    not is_misplaced(@written, pin) and not is_repeat(@written, at)
+  }
 
 pub type Course { pub readonly header: Header, pub readonly greens: List<Green> }
   claim every green in @greens { schedule.are_right(green.stretches, @header, green.written) }

@@ -2,9 +2,9 @@
 // rule, one green's lines run from the index `green_at` up to the index `end`.
 import time { Date }
 import ./course { Rejected }
-import ./grammar { green_on, hole_on, is_section, reference_on, zone_on }
+import ./grammar { green_on, hole_on, is_section, patch_on, reference_on, zone_on }
 import ./ground { touches }
-import ./plan { GreenPlan, Hole, Steep }
+import ./plan { GreenPlan, Hole, Patch, Steep }
 import ./rotation
 
 // No pin is in or on a zone that's written anywhere under its green.
@@ -33,6 +33,36 @@ pub proof fn no_pin_is_on_steep_ground(
   if plan.parse(text) returns written and is_section(lines, green_at, end) {
     section_is_a_green(written.greens, lines, green_at, end, 0)
     line_is_kept(lines, green_at + 1, end, zone_at)
+  }
+}
+
+// No pin is in or on a patch that's written under its green, on a day when that's resting.
+pub proof fn no_pin_is_in_a_resting_patch(
+  text: Str,
+  date: Date,
+  green_at: Size,
+  end: Size,
+  patch_at: Size,
+) {
+  spec lines = text.lines()
+  claim if is_section(lines, green_at, end)
+      and green_at < patch_at < end
+      and patch_on(lines[patch_at]) is some((zone, days))
+      and days.first <= date.day_number() <= days.last
+      and plan.parse(text) returns written
+      and course.check(written) returns checked
+      and date.day_number() >= checked.header.start.day_number()
+      and rotation.pins_on(checked, date) returns some(pins) {
+    every pin in pins {
+      if green_on(lines[green_at]) == pin.green {
+        not touches(zone, pin.distance, pin.bearing.units)
+      }
+    }
+  }
+
+  if plan.parse(text) returns written and is_section(lines, green_at, end) {
+    section_is_a_green(written.greens, lines, green_at, end, 0)
+    line_is_kept(lines, green_at + 1, end, patch_at)
   }
 }
 
@@ -108,6 +138,10 @@ proof fn line_is_kept(lines: [Str], after: Int, end: Int, at: Size) {
   require 0 <= after and end <= lines.size <= Int.max_value()
   claim if after <= at < end and zone_on(lines[at]) is some(zone) {
     grammar.zones_between(lines, after, end).has(Steep { line: at + 1, zone })
+  }
+
+  claim if after <= at < end and patch_on(lines[at]) is some((zone, days)) {
+    grammar.patches_between(lines, after, end).has(Patch { line: at + 1, zone, days })
   }
 
   claim if after <= at < end and hole_on(lines[at]) is some((distance, angle)) {

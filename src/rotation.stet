@@ -117,3 +117,51 @@ pub proof fn moves_on_every_day(checked: Course, today: Date, tomorrow: Date, at
     }
   }
 }
+
+// With two positions free, a green doesn't take the one that it last used, however long it has
+// waited since for closures and pins.
+pub proof fn never_repeats_a_position(
+  checked: Course,
+  earlier: Date,
+  later: Date,
+  at: Size,
+  one: Int,
+  other: Int,
+) {
+  require at < checked.greens.size
+
+  spec header = checked.header
+  spec green = checked.greens[at].written
+  spec (first, last) = (earlier.day_number(), later.day_number())
+
+  require header.start.day_number() <= first < last
+  require every day in first + 1..last { rules.is_closed(header, day) or rules.has_pin(green, day) }
+  require one != other and rules.is_free(green, one, last) and rules.is_free(green, other, last)
+
+  claim if pins_on(checked, earlier) is some(before) and pins_on(checked, later) is some(after) {
+    before[at].position is none or after[at].position != before[at].position
+  }
+
+  rules.waits(header, green, first + 1, last - 1)
+}
+
+// If two files differ only in dated lines that begin after a date, then they're both closed on it,
+// or else a green's row is the same in both.
+pub proof fn a_line_changes_no_earlier_card(a: Course, b: Course, date: Date, at: Size) {
+  require at < a.greens.size and at < b.greens.size
+
+  spec (green_a, green_b) = (a.greens[at].written, b.greens[at].written)
+  spec day = date.day_number()
+
+  require a.header.start == b.header.start and day >= a.header.start.day_number()
+  require green_a.number == green_b.number and rules.have_the_same_holes(green_a, green_b)
+  require rules.is_kept_through(a.header, green_a, b.header, green_b, day)
+  require rules.is_kept_through(b.header, green_b, a.header, green_a, day)
+
+  claim (pins_on(a, date) is none) == (pins_on(b, date) is none)
+  claim if pins_on(a, date) is some(pins_a) and pins_on(b, date) is some(pins_b) {
+    pins_a[at] == pins_b[at]
+  }
+
+  rules.ignores_later_lines(a.header, green_a, b.header, green_b, day, day)
+}

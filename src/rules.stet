@@ -69,3 +69,68 @@ pub proof fn takes_a_free_position(header: Header, green: GreenPlan, day: Int) {
   require should_move(header, green, day) and not is_blocked(header, green, day)
   claim is_free(green, last_used(header, green, day), day)
 }
+
+// While the rotation doesn't move, the green keeps the position that it last used.
+pub proof fn waits(header: Header, green: GreenPlan, first: Int, last: Int) {
+  require first - 1 <= last and every day in first..=last { not should_move(header, green, day) }
+  decreases last - first + 1
+  claim last_used(header, green, last) == last_used(header, green, first - 1)
+
+  if last >= first { waits(header, green, first, last - 1) }
+}
+
+// The two greens have the same holes, measured from the same reference, wherever they're written.
+pub spec fn have_the_same_holes(a: GreenPlan, b: GreenPlan) -> Bool {
+  a.reference == b.reference and a.holes.size == b.holes.size and every at, hole in a.holes {
+    hole.distance == b.holes[at].distance and hole.angle == b.holes[at].angle
+  }
+}
+
+// Each of a's dated lines that has begun by this day is also one of b's.
+pub spec fn is_kept_through(
+  header_a: Header,
+  a: GreenPlan,
+  header_b: Header,
+  b: GreenPlan,
+  day: Int,
+) -> Bool {
+  (every closure in header_a.closures {
+    closure.days.first > day or any kept in header_b.closures { kept.days == closure.days }
+  })
+    and (every patch in a.patches {
+      patch.days.first > day
+        or any kept in b.patches { kept.days == patch.days and kept.zone == patch.zone }
+    })
+    and every pin in a.pins {
+      pin.day > day or any kept in b.pins {
+        kept.day == pin.day
+          and kept.hole.distance == pin.hole.distance
+          and kept.hole.angle == pin.hole.angle
+      }
+    }
+}
+
+// Lines that begin after `until` make no difference to the rotation on any day up to it.
+pub proof fn ignores_later_lines(
+  header_a: Header,
+  a: GreenPlan,
+  header_b: Header,
+  b: GreenPlan,
+  until: Int,
+  day: Int,
+) {
+  require header_a.start == header_b.start and have_the_same_holes(a, b) and day <= until
+  require is_kept_through(header_a, a, header_b, b, until)
+    and is_kept_through(header_b, b, header_a, a, until)
+  decreases day - header_a.start.day_number() + 1
+  claim last_used(header_a, a, day) == last_used(header_b, b, day)
+
+  if day >= header_a.start.day_number() {
+    ignores_later_lines(header_a, a, header_b, b, until, day - 1)
+    prove should_move(header_a, a, day) == should_move(header_b, b, day)
+    prove every at: Int { is_free(a, at, day) == is_free(b, at, day) }
+    spec used = last_used(header_a, a, day - 1)
+    prove first_free(a, used + 1, day) == first_free(b, used + 1, day)
+    prove first_free(a, 0, day) == first_free(b, 0, day)
+  }
+}

@@ -112,7 +112,7 @@ pub fn stretches_of(header: Header, green: GreenPlan, reference: Degrees) -> Lis
       next = stretch.position_on(days.last) + 1
       stretches.push(stretch)
     } else {
-      proof waits(header, green, day, days.last)
+      proof rules.waits(header, green, day, days.last)
     }
 
     day = days.last + 1
@@ -200,15 +200,6 @@ fn cut_short(alike: Days, dated: Days) -> Days {
   if dated.last < alike.first { return alike }
   edge = if dated.first > alike.first { dated.first - 1 } else { dated.last }
   Days { ..alike, last: min(alike.last, edge) }
-}
-
-// While the rotation doesn't move, the green keeps the position that it last used.
-proof fn waits(header: Header, green: GreenPlan, first: Int, last: Int) {
-  require first - 1 <= last and every day in first..=last { not should_move(header, green, day) }
-  decreases last - first + 1
-  claim last_used(header, green, last) == last_used(header, green, first - 1)
-
-  if last >= first { waits(header, green, first, last - 1) }
 }
 
 // The rules' next position is the first in `free` that's after `used`, or else the first of all.
