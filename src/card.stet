@@ -5,6 +5,7 @@ import zone
 import ./course { Course }
 import ./ground { Bearing, short }
 import ./rotation { Pin }
+import ./rules
 import ./statement { Unit }
 
 const column_names: List<Text> = ["Green", "Position", "Distance", "Angle", "Reference", "Compass"]
@@ -19,6 +20,10 @@ pub const cut_line = "- ".repeat(35) + "-\n"
 
 pub fn render(checked: Course, date: Date) -> Text {
   require date.day_number() >= checked.header.start.day_number()
+
+  // A card has a table just when the course is open.
+  claim unicode.format_table.calls.size
+    == if rules.is_closed(checked.header, date.day_number()) { 0 } else { 1 }
 
   // Below the column names, the table has a row for each of the day's pins, and no others.
   claim before unicode.format_table(rows, _) {

@@ -204,8 +204,7 @@ pub fn check(plan: Plan) -> Course fails Rejected {
   }
 
   claim if fails Rejected { faults: reported } {
-    is_permutation(reported, faults_in(plan))
-      and every at in 1..reported.size { reported[at - 1].line <= reported[at].line }
+    reported == faults_in(plan).sorted_by(fault => fault.line)
   }
 
   claim if fails Rejected { faults: reported } { are_all_reported(plan, reported) }
