@@ -127,10 +127,6 @@ pub proof fn ignores_later_lines(
 
   if day >= header_a.start.day_number() {
     ignores_later_lines(header_a, a, header_b, b, until, day - 1)
-    prove should_move(header_a, a, day) == should_move(header_b, b, day)
     prove every at: Int { is_free(a, at, day) == is_free(b, at, day) }
-    spec used = last_used(header_a, a, day - 1)
-    prove first_free(a, used + 1, day) == first_free(b, used + 1, day)
-    prove first_free(a, 0, day) == first_free(b, 0, day)
   }
 }

@@ -96,12 +96,8 @@ pub fn stretches_of(header: Header, green: GreenPlan, reference: Degrees) -> Lis
 
   var stretches = List<Stretch>(), day: Int = header.start.day_number(), next = 0
   while day <= last_day {
-    invariant header.start.day_number() <= day <= last_day + 1
     invariant next == last_used(header, green, day - 1) + 1
     invariant are_right_before(stretches, header, green, day)
-    invariant every earlier in header.start.day_number()..day {
-      not is_blocked(header, green, earlier)
-    }
 
     days = days_alike(header, green, day)
     if not is_closed(header, day) and not green.pins.any(pin => pin.day == day) {
@@ -128,10 +124,6 @@ fn free_positions(green: GreenPlan, reference: Degrees, day: DayNumber) -> List<
   resting = green.patches.filter(patch => patch.days.has(day))
   var free = List<Size>()
   for at, hole in green.holes {
-    invariant every k, kept in free {
-      kept < at and is_free(green, kept, day) and every earlier in 0..k { free[earlier] < kept }
-    }
-
     invariant every done in 0..at {
       if is_free(green, done, day) { free.has(done) }
     }
@@ -167,24 +159,18 @@ fn days_alike(header: Header, green: GreenPlan, first: DayNumber) -> Days {
 
   var alike = Days { first, last: last_day }
   for at, closure in header.closures {
-    invariant alike.first == first and first <= alike.last
     invariant every done in header.closures[..at] { is_all_or_none(alike, done.days) }
 
     alike = cut_short(alike, closure.days)
   }
 
   for at, patch in green.patches {
-    invariant alike.first == first and first <= alike.last
-    invariant every done in header.closures { is_all_or_none(alike, done.days) }
     invariant every done in green.patches[..at] { is_all_or_none(alike, done.days) }
 
     alike = cut_short(alike, patch.days)
   }
 
   for at, pin in green.pins {
-    invariant alike.first == first and first <= alike.last
-    invariant every done in header.closures { is_all_or_none(alike, done.days) }
-    invariant every done in green.patches { is_all_or_none(alike, done.days) }
     invariant every done in green.pins[..at] {
       is_all_or_none(alike, Days { first: done.day, last: done.day })
     }
@@ -202,18 +188,6 @@ fn cut_short(alike: Days, dated: Days) -> Days {
   Days { ..alike, last: min(alike.last, edge) }
 }
 
-// The rules' next position is the first in `free` that's after `used`, or else the first of all.
-proof fn next_in_list(green: GreenPlan, free: [Size], used: Int, day: Int, k: Int) {
-  require are_the_free(free, green, day) and 0 <= k < free.size and used >= -1
-  require if free[k] > used {
-    k == 0 or free[k - 1] <= used
-  } else {
-    k == 0 and free[free.size - 1] <= used
-  }
-
-  claim rules.next_free(green, used, day) == free[k]
-}
-
 // A stretch of like days that begins at the right position is right as far as `last`.
 proof fn goes_round(header: Header, green: GreenPlan, stretch: Stretch, last: Int) {
   spec first = stretch.days.first
@@ -229,11 +203,4 @@ proof fn goes_round(header: Header, green: GreenPlan, stretch: Stretch, last: In
   }
 
   if last > first { goes_round(header, green, stretch, last - 1) }
-  spec k = (stretch.offset + (last - first)) % free.size
-  prove are_the_free(free, green, last)
-  prove if last > first {
-    (stretch.offset + (last - 1 - first)) % free.size == if k == 0 { free.size - 1 } else { k - 1 }
-  }
-
-  next_in_list(green, free, last_used(header, green, last - 1), last, k)
 }
