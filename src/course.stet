@@ -203,18 +203,12 @@ pub fn check(plan: Plan) -> Course fails Rejected {
       and every at, green in result.greens { green.written == plan.greens[at] }
   }
 
-  claim if fails Rejected { faults: reported } {
-    reported == faults_in(plan).sorted_by(fault => fault.line)
-  }
+  claim if fails Rejected { faults: reported } { reported == faults_in_order(plan) }
 
   claim if fails Rejected { faults: reported } { are_all_reported(plan, reported) }
 
-  faults = faults_in(plan)
-  if not faults.is_empty() {
-    in_order = faults.sorted_by(fault => fault.line)
-    proof stay_reported(plan, faults_in(plan), in_order)
-    fail Rejected { faults: in_order }
-  }
+  faults = faults_in_order(plan)
+  if not faults.is_empty() { fail Rejected { faults } }
 
   var greens = List<Green>()
   for green in plan.greens {
@@ -227,6 +221,16 @@ pub fn check(plan: Plan) -> Course fails Rejected {
   }
 
   Course { header: plan.header, greens }
+}
+
+fn faults_in_order(plan: Plan) -> List<Fault> {
+  claim result == faults_in(plan).sorted_by(fault => fault.line)
+  claim result.is_empty() == is_acceptable(plan)
+  claim are_all_reported(plan, result)
+
+  in_order = faults_in(plan).sorted_by(fault => fault.line)
+  proof stay_reported(plan, faults_in(plan), in_order)
+  in_order
 }
 
 spec fn is_undated(fault: Fault) -> Bool {
@@ -247,7 +251,10 @@ fn faults_in(plan: Plan) -> List<Fault> {
   dated = plan.greens.flat_map(green => dated_faults_of(header, green))
   stuck = plan.greens.filter_map(green => blocked(header, green))
   prove every green in plan.greens { is_reported(green, undated) }
-  prove every green in plan.greens { are_dates_reported(header, green, dated) }
+  prove every green in plan.greens { are_dates_reported(header, green, dated) } by {
+    stay_reported(plan, dated_faults_of(header, green), dated)
+  }
+
   prove every green in plan.greens { is_reported_if_blocked(header, green, stuck) }
   spec all = closures + undated + dated + stuck
   proof stay_reported(plan, undated, all)
