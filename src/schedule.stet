@@ -108,6 +108,7 @@ pub fn stretches_of(header: Header, green: GreenPlan, reference: Degrees) -> Lis
       next = stretch.position_on(days.last) + 1
       stretches.push(stretch)
     } else {
+      // The rotation waits through these days, so `next` is still right after them.
       proof rules.waits(header, green, day, days.last)
     }
 
