@@ -1,11 +1,15 @@
 # Notes
 
 ## Open questions
-None.
+- What should `--round` print when the round figures would break rule 1? The ticket rounds every row,
+  but a safe hole at 5.6 rounds to 6, onto the edge of `steep 6 to 12`. For now that row keeps both
+  of its surveyed figures, and a line under the legend names its green. The crew has no tape, so you
+  may prefer the nearest safe round figures, or an error, but the ticket asks for neither.
 
 ## Rules that must always hold
 1. No card puts a hole, fixed or not, in or on the edge of one of its green's steep zones, or of a
-   patch that's resting that day, even where the zone or patch wraps past north.
+   patch that's resting that day, even where the zone or patch wraps past north. That holds for the
+   figures that are printed, with or without `--round`.
 2. Every hole is checked and printed by its own green's reference.
 3. A reference is never guessed. A green without one is an error.
 4. The error for a steep hole names the green and the line.
@@ -16,6 +20,8 @@ None.
 8. A date's card is the same whichever other dates are asked for, and an accepted dated line never
    changes a card before its own first date.
 9. With two or more positions free, a green never takes the rotation position that it last used.
+10. `--round` never changes which position a green takes on a date, or what's refused.
+11. In every row, Compass is Reference plus Angle as they're printed, going round at 360.
 
 ## Other rules
 - Any mistake in the file stops every card, whatever dates were asked for.
@@ -50,3 +56,9 @@ None.
   text direction mark, is refused even in a comment, where it could hide a zone.
 - Today's date isn't guessed: with no date and an unknown time zone, the exit code is 2. A machine
   that has no time zone set at all counts as UTC.
+- `--round` leaves a row just as it is on the plain card if, with both figures rounded, its hole would
+  break rule 1. Rounding only one of them isn't tried. Each such green gets a line under the legend.
+- Files are checked, and free positions found, by the surveyed figures alone. So rounding never
+  rescues a steep or resting hole, and two positions may round to the same figures on days running.
+- A distance below 0.5 rounds to 0, which is the center marker. Its angle is still printed.
+- A rounded card's Reference is the plain card's, so `350.50` is printed as 350.5°, and `360` as 360°.
