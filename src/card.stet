@@ -4,6 +4,7 @@ import unicode
 import zone
 import ./course { Course }
 import ./ground { Bearing, short }
+import ./pacing { Figures }
 import ./rotation { Pin }
 import ./rules
 import ./statement { Unit }
@@ -18,7 +19,7 @@ const legend = """
 // This goes between two cards.
 pub const cut_line = "- ".repeat(35) + "-\n"
 
-pub fn render(checked: Course, date: Date) -> Text {
+pub fn render(checked: Course, date: Date, figures: Figures) -> Text {
   require date.day_number() >= checked.header.start.day_number()
 
   // A card has a table just when the course is open.
@@ -27,7 +28,7 @@ pub fn render(checked: Course, date: Date) -> Text {
 
   // Below the column names, the table has a row for each of the day's pins, and no others.
   claim before unicode.format_table(rows, _) {
-    last rotation.pins_on(checked, date) returned some(pins)
+    last pacing.pins_shown(checked, date, figures) returned some(pins)
       and rows.size == pins.size + 1
       and every at, pin in pins { rows[at + 1] == row(pin, checked.header.unit) }
   }
@@ -35,7 +36,7 @@ pub fn render(checked: Course, date: Date) -> Text {
   var card = ""
   if checked.header.name is some(name) { card.add("{name}\n") }
   day = zone.format("%A %-d %B %Y", date.start_of_day())
-  placed = rotation.pins_on(checked, date) else return "{card}Closed on {day}\n"
+  placed = pacing.pins_shown(checked, date, figures) else return "{card}Closed on {day}\n"
   card.add("Hole placements for {day}\n\n")
 
   var rows: List<List<Text>> = [column_names]
@@ -44,7 +45,20 @@ pub fn render(checked: Course, date: Date) -> Text {
   // The compass point, in a last column with no name, is the only one that's aligned left.
   card.add(unicode.format_table(rows, List.filled(column_names.size, unicode.Align.right)))
   card.add("\n{legend}\n")
+  if figures is :rounded { card.add(rounding_notes(placed)) }
   card
+}
+
+// Names each green that wasn't rounded, or the crew would round it themselves, over the edge.
+fn rounding_notes(pins: [Pin]) -> Text {
+  var notes = "Figures are rounded for pacing.\n"
+  for pin in pins {
+    if not pacing.is_round(pin) {
+      notes.add("Don't round green {pin.green}: its hole would be on steep or resting ground.\n")
+    }
+  }
+
+  notes
 }
 
 fn row(pin: Pin, unit: Unit) -> List<Text> {

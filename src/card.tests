@@ -13,7 +13,7 @@ const greens = """
   """
 
 fn first_card(text: Str) -> Text {
-  render(course.check(plan.parse(text)), Date { year: 2027, month: 4, day: 1 })
+  render(course.check(plan.parse(text)), Date { year: 2027, month: 4, day: 1 }, :surveyed)
 }
 
 test "a card shows the date and where each hole goes" {

@@ -7,6 +7,7 @@ import zone
 import ./card
 import ./course { Course }
 import ./dates { BadDate, DayCount }
+import ./pacing { Figures }
 import ./plan { Mistake }
 
 // Prints a golf course's daily hole placement cards from its rotation file.
@@ -16,6 +17,8 @@ type Command =
 
 data Print {
   days: DayCount = 1,  // print this many days in a row from each date
+  // round to whole distances and 5 degrees for pacing, except onto steep or resting ground
+  round: Bool,
 }
 
 Command is cli.Cli
@@ -72,7 +75,7 @@ fn load(file: cli.File) -> Course {
 // Uses the local date, since a crew that starts at dawn may be a day ahead of UTC.
 fn today() -> Date { zone.local(system.time_zone()).to_local(Clock.now()).date }
 
-fn print_cards(checked: Course, given: [Date], days: DayCount) {
+fn print_cards(checked: Course, given: [Date], days: DayCount, figures: Figures) {
   claim never panics
 
   claim before dates.requested(firsts, count, start) {
@@ -86,8 +89,9 @@ fn print_cards(checked: Course, given: [Date], days: DayCount) {
   }
 
   // Each date gets its card, in order, and nothing else is printed but the lines to cut along.
-  claim before card.render(shown, date) {
+  claim before card.render(shown, date, shown_figures) {
     shown == checked
+      and shown_figures == figures
       and last dates.requested returned all
       and all.get(card.render.calls.size) == date
   }
@@ -117,7 +121,7 @@ fn print_cards(checked: Course, given: [Date], days: DayCount) {
     invariant Console.print.calls.size == max(2 * at - 1, 0)
 
     if at > 0 { Console.print(card.cut_line) }
-    Console.print(card.render(checked, date))
+    Console.print(card.render(checked, date, figures))
   }
 }
 
@@ -130,11 +134,12 @@ fn print_summary(checked: Course) {
 }
 
 fn run(command: Command) {
-  claim before print_cards(checked, given, days) {
+  claim before print_cards(checked, given, days, figures) {
     command is :print(file, asked, options)
       and load(file) returned checked
       and given == asked
       and days == options.days
+      and (figures is :rounded) == options.round
   }
 
   claim before print_summary(checked) { command is :check(file) and load(file) returned checked }
@@ -145,7 +150,10 @@ fn run(command: Command) {
   claim if fails { load failed _ or print_cards failed _ }
 
   match command {
-    :print(file, given, options) => print_cards(load(file), given, options.days)
+    :print(file, given, options) => {
+      figures: Figures = if options.round { :rounded } else { :surveyed }
+      print_cards(load(file), given, options.days, figures)
+    }
     :check(file) => print_summary(load(file))
   }
 }

@@ -22,6 +22,9 @@ pub fn pins_shown(checked: Course, date: Date, figures: Figures) -> List<Pin>? {
   pins
 }
 
+// On a rounded card, this is false for just the pins that couldn't be rounded.
+pub fn is_round(pin: Pin) -> Bool { pin.distance % 1 == 0 and pin.angle % 5 == 0 }
+
 // Only the surveyed place was checked, and rounding can carry it over an edge. The pin then stays
 // where it is.
 fn rounded_if_safe(pin: Pin, green: GreenPlan, day: DayNumber) -> Pin {
