@@ -62,8 +62,38 @@ fn nearest_point(bearing: Int) -> Text {
   points[at]
 }
 
-// A rotation file, with the errors that it should get, or else the rows of one day's card.
-data Expected { lines: List<Text>, errors: List<Text> = [], rows: List<Text> = [] }
+fn nearest_multiple(hundredths: Int, step: Int) -> Int {
+  var multiple = 0
+  while 2 * (hundredths - multiple) >= step { multiple += step }
+  multiple
+}
+
+fn FineGreen.angle_to(self, place: Place) -> Int { (place.bearing - @reference).floor_mod(turn) }
+
+// Returns where round figures would send the crew, or none if that's steep.
+fn FineGreen.paced(self, place: Place) -> Place? {
+  paced = Place {
+    distance: nearest_multiple(place.distance, 100),
+    bearing: (@reference + nearest_multiple(@angle_to(place), 500)) % turn,
+  }
+
+  if @zones.any(zone => zone.holds(paced)) { none } else { paced }
+}
+
+fn FineGreen.figures(self, place: Place) -> Text {
+  degrees = "{written(@angle_to(place))}° {written(@reference)}° {written(place.bearing)}°"
+  "{written(place.distance)} m {degrees} {nearest_point(place.bearing)}"
+}
+
+// A rotation file, with the errors that it should get, or else the rows of one day's card, with and
+// without rounding, and the lines that rounding adds to its legend.
+data Expected {
+  lines: List<Text>,
+  errors: List<Text> = [],
+  rows: List<Text> = [],
+  rounded_rows: List<Text> = [],
+  notes: Text = "Figures are rounded for pacing.\n",
+}
 
 fn Expected.add(edit self, green: FineGreen, number: Int, all_zones: [FineZone], day: Day) {
   @lines.append(["", "green {number}  # not hole 1 angle 2"])
@@ -74,7 +104,7 @@ fn Expected.add(edit self, green: FineGreen, number: Int, all_zones: [FineZone],
   for at, corner in green.holes {
     place = corner.place(all_zones)
     (distance, bearing) = (written(place.distance), written(place.bearing))
-    angle = written((place.bearing - green.reference).floor_mod(turn))
+    angle = written(green.angle_to(place))
     @lines.push("  hole {distance} angle {angle}")
     if green.zones.find_where(zone => zone.holds(place)) is some(zone_at) {
       @errors.push(
@@ -83,10 +113,19 @@ fn Expected.add(edit self, green: FineGreen, number: Int, all_zones: [FineZone],
     }
 
     if at == day % green.holes.size {
-      degrees = "{angle}° {written(green.reference)}° {bearing}° {nearest_point(place.bearing)}"
-      @rows.push("{number} {at + 1} of {green.holes.size} {distance} m {degrees}")
+      position = "{number} {at + 1} of {green.holes.size}"
+      paced = green.paced(place)
+      @rows.push("{position} {green.figures(place)}")
+      @rounded_rows.push("{position} {green.figures(paced else place)}")
+      if paced is none {
+        @notes.add("Don't round green {number}: its hole would be on steep or resting ground.\n")
+      }
     }
   }
+}
+
+fn rows_in(card: Str) -> List<Text> {
+  card.lines().filter(line => line.contains("°")).map(line => line.words().list().join(" "))
 }
 
 fn expect_agreement(greens: [FineGreen], day: Day) {
@@ -98,14 +137,18 @@ fn expect_agreement(greens: [FineGreen], day: Day) {
 
   text = expected.lines.join("\n")
   scenarios.run(main.main, autostart: false, files: [("course.txt", text.bytes)], () => {
-    ran = run_command("print course.txt 2027-02-{(day + 1).zero_pad(2)}")
+    command = "print course.txt 2027-02-{(day + 1).zero_pad(2)}"
+    ran = run_command(command)
+    rounded = run_command("{command} --round")
+    expect rounded.stderr == ran.stderr and rounded.exit_code == ran.exit_code
     expect ran.stderr == expected.errors.map(error => "{error}\n").join("")
     if expected.errors.is_empty() {
-      printed = ran.stdout.lines().filter(line => line.contains("°"))
-      expect printed.map(line => line.words().list().join(" ")) == expected.rows
+      expect rows_in(ran.stdout) == expected.rows
+      expect rows_in(rounded.stdout) == expected.rounded_rows
+      expect rounded.stdout.ends_with("to the hole.\n{expected.notes}\n")
       expect ran.stdout.contains(" {day + 1} February 2027\n") and ran.exit_code == 0
     } else {
-      expect ran.exit_code == 1 and ran.stdout == ""
+      expect ran.exit_code == 1 and ran.stdout == "" and rounded.stdout == ""
     }
   })
 }

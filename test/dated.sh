@@ -30,3 +30,8 @@ test "$(grep -c ' 1 of 30' cards)" = 0
 
 # The last card is the same alone as it is at the end of ten years.
 tail -n "$(wc -l < last)" cards | cmp - last
+
+# Rounding changes no green's position, up to the last day.
+timeout 5 "$PROGRAM" print dated.txt 9990-01-01 --days 3652 --round > rounded
+awk '/ ft / { print $1, $2 }' cards > positions
+awk '/ ft / { print $1, $2 }' rounded | cmp - positions

@@ -18,6 +18,16 @@ test "$("$PROGRAM" check large.txt)" = \
 test "$(grep -c '^Hole placements' cards)" = 3650
 test "$(grep -c '365 of 365' cards)" = 2000
 
+# On a surveyed copy, each green has eight holes at 1.1, which would round onto a ring at 1.
+awk '$1 == "hole" { $2 = $2 ".1" } { print } $1 == "green" { print "steep 1 to 1 bearing 0 to 360" }' \
+  large.txt > surveyed.txt
+"$PROGRAM" print surveyed.txt 2027-01-01 --days 3650 --round > cards
+test "$(grep -c '^Figures are rounded' cards)" = 3650
+test "$(grep -c '365 of 365' cards)" = 2000
+test "$(grep -c ' 1 ft' cards)" = 0
+test "$(grep -c '\.1 ft' cards)" = 16000
+test "$(grep -c "^Don't round" cards)" = 16000
+
 # A steep hole on the very last line is still found.
 echo 'hole 49.75 angle 220' >> large.txt
 code=0
