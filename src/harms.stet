@@ -4,13 +4,14 @@ import time { Date }
 import ./course { Rejected }
 import ./grammar { green_on, hole_on, is_section, patch_on, reference_on, zone_on }
 import ./ground { touches }
+import ./pacing { Figures }
 import ./plan { GreenPlan, Hole, Patch, Steep }
-import ./rotation
 
-// No pin is in or on a zone that's written anywhere under its green.
+// No pin, rounded or not, is in or on a zone that's written anywhere under its green.
 pub proof fn no_pin_is_on_steep_ground(
   text: Str,
   date: Date,
+  figures: Figures,
   green_at: Size,
   end: Size,
   zone_at: Size,
@@ -22,7 +23,7 @@ pub proof fn no_pin_is_on_steep_ground(
       and plan.parse(text) returns written
       and course.check(written) returns checked
       and date.day_number() >= checked.header.start.day_number()
-      and rotation.pins_on(checked, date) returns some(pins) {
+      and pacing.pins_shown(checked, date, figures) returns some(pins) {
     every pin in pins {
       if green_on(lines[green_at]) == pin.green {
         not touches(zone, pin.distance, pin.bearing.units)
@@ -40,6 +41,7 @@ pub proof fn no_pin_is_on_steep_ground(
 pub proof fn no_pin_is_in_a_resting_patch(
   text: Str,
   date: Date,
+  figures: Figures,
   green_at: Size,
   end: Size,
   patch_at: Size,
@@ -52,7 +54,7 @@ pub proof fn no_pin_is_in_a_resting_patch(
       and plan.parse(text) returns written
       and course.check(written) returns checked
       and date.day_number() >= checked.header.start.day_number()
-      and rotation.pins_on(checked, date) returns some(pins) {
+      and pacing.pins_shown(checked, date, figures) returns some(pins) {
     every pin in pins {
       if green_on(lines[green_at]) == pin.green {
         not touches(zone, pin.distance, pin.bearing.units)

@@ -3,14 +3,36 @@ import time { Date, DayNumber }
 import ./course { Course }
 import ./ground { Bearing, Degrees, Distance, Number, compass_bearing }
 import ./plan { GreenPlan }
-import ./rotation { Pin }
+import ./rotation { Pin, is_safe }
+import ./rules
 
 // Which figures a card has.
 pub type Figures = surveyed | rounded
 
+// The pin is shown rounded if that was asked for and is safe, and otherwise as it was surveyed.
+spec fn is_shown_as(pin: Pin, shown: Pin, figures: Figures, green: GreenPlan, day: Int) -> Bool {
+  shown
+    == if figures is :rounded and is_safe(rounded(pin), green, day) { rounded(pin) } else { pin }
+}
+
 // Returns the day's pins as a card shows them, or none if the course is closed.
 pub fn pins_shown(checked: Course, date: Date, figures: Figures) -> List<Pin>? {
   require date.day_number() >= checked.header.start.day_number()
+  claim (result is none) == rules.is_closed(checked.header, date.day_number())
+  claim if result is some(shown) {
+    rotation.pins_on(checked, date) is some(surveyed)
+      and shown.size == surveyed.size
+      and every at, pin in surveyed {
+        is_shown_as(pin, shown[at], figures, checked.greens[at].written, date.day_number())
+      }
+  }
+
+  claim if result is some(shown) {
+    shown.size == checked.greens.size and every at, pin in shown {
+      pin.green == checked.greens[at].written.number
+        and is_safe(pin, checked.greens[at].written, date.day_number())
+    }
+  }
 
   var pins = try rotation.pins_on(checked, date)
   if figures is :rounded {
@@ -28,13 +50,25 @@ pub fn is_round(pin: Pin) -> Bool { pin.distance % 1 == 0 and pin.angle % 5 == 0
 // Only the surveyed place was checked, and rounding can carry it over an edge. The pin then stays
 // where it is.
 fn rounded_if_safe(pin: Pin, green: GreenPlan, day: DayNumber) -> Pin {
-  distance = nearest_whole(pin.distance)
-  angle = nearest_five_degrees(pin.angle)
-  bearing = compass_bearing(pin.reference, angle)
+  claim is_shown_as(pin, result, :rounded, green, day)
+
+  paced = rounded(pin)
+  (distance, bearing) = (paced.distance, paced.bearing)
   is_steep = green.zones.any(steep => steep.zone.covers(distance, bearing))
   is_resting =
     green.patches.any(patch => patch.days.has(day) and patch.zone.covers(distance, bearing))
-  if is_steep or is_resting { pin } else { Pin { ..pin, distance, angle, bearing } }
+  if is_steep or is_resting { pin } else { paced }
+}
+
+fn rounded(pin: Pin) -> Pin {
+  claim result.distance.units % 100 == 0 and -50 < result.distance.units - pin.distance.units <= 50
+  claim result.angle.units % 500 == 0 and result.angle < 360 and any turns in 0..=1 {
+    -250 < result.angle.units + turns * 36_000 - pin.angle.units <= 250
+  }
+
+  angle = nearest_five_degrees(pin.angle)
+  bearing = compass_bearing(pin.reference, angle)
+  Pin { ..pin, distance: nearest_whole(pin.distance), angle, bearing }
 }
 
 // A half goes up. It isn't added first, since that would overflow for the largest distances.
@@ -47,4 +81,65 @@ fn nearest_whole(distance: Distance) -> Distance {
 fn nearest_five_degrees(angle: Degrees) -> Degrees {
   past_half = angle + 2.5
   (past_half - past_half % 5) % 360
+}
+
+pub proof fn changes_nothing_unless_asked(checked: Course, date: Date) {
+  require date.day_number() >= checked.header.start.day_number()
+  claim pins_shown(checked, date, :surveyed) == rotation.pins_on(checked, date)
+}
+
+pub proof fn keeps_every_position(checked: Course, date: Date) {
+  require date.day_number() >= checked.header.start.day_number()
+  claim if pins_shown(checked, date, :surveyed) is some(plain) {
+    pins_shown(checked, date, :rounded) is some(paced)
+      and paced.size == plain.size
+      and every at, pin in paced {
+        pin.green == plain[at].green
+          and pin.position == plain[at].position
+          and pin.position_count == plain[at].position_count
+      }
+  }
+}
+
+// On any card, a row has its own green's reference, and its bearing is that plus its angle.
+pub proof fn every_row_adds_up(checked: Course, date: Date, figures: Figures) {
+  require date.day_number() >= checked.header.start.day_number()
+  claim if pins_shown(checked, date, figures) is some(pins) {
+    every at, pin in pins {
+      checked.greens[at].written.reference == pin.reference
+        and pin.bearing.units == (pin.reference.units + pin.angle.units) % 36_000
+    }
+  }
+}
+
+// So a green is named under the legend just when rounding would have put its hole on bad ground.
+pub proof fn is_round_unless_that_is_unsafe(checked: Course, date: Date, at: Size) {
+  require date.day_number() >= checked.header.start.day_number() and at < checked.greens.size
+  claim if rotation.pins_on(checked, date) is some(plain)
+      and pins_shown(checked, date, :rounded) is some(paced) {
+    is_round(paced[at])
+      == is_safe(rounded(plain[at]), checked.greens[at].written, date.day_number())
+  }
+}
+
+// Nor does a patch that begins after a date change which of its rows are rounded.
+pub proof fn a_line_changes_no_earlier_rounding(a: Course, b: Course, date: Date, at: Size) {
+  require at < a.greens.size and at < b.greens.size
+
+  spec (green_a, green_b) = (a.greens[at].written, b.greens[at].written)
+  spec day = date.day_number()
+
+  require a.header.start == b.header.start and day >= a.header.start.day_number()
+  require green_a.number == green_b.number and rules.have_the_same_holes(green_a, green_b)
+  require green_a.zones.size == green_b.zones.size
+    and every k, steep in green_a.zones { steep.zone == green_b.zones[k].zone }
+  require rules.is_kept_through(a.header, green_a, b.header, green_b, day)
+  require rules.is_kept_through(b.header, green_b, a.header, green_a, day)
+
+  claim if pins_shown(a, date, :rounded) is some(pins_a)
+      and pins_shown(b, date, :rounded) is some(pins_b) {
+    pins_a[at] == pins_b[at]
+  }
+
+  rotation.a_line_changes_no_earlier_card(a, b, date, at)
 }

@@ -25,7 +25,7 @@ spec fn is_clear_of(pin: Pin, zone: Zone) -> Bool {
     and not touches(zone, pin.distance, pin.reference.units + pin.angle.units)
 }
 
-spec fn is_safe(pin: Pin, green: GreenPlan, day: Int) -> Bool {
+pub spec fn is_safe(pin: Pin, green: GreenPlan, day: Int) -> Bool {
   (every steep in green.zones { is_clear_of(pin, steep.zone) }) and every patch in green.patches {
     if rules.is_during(day, patch.days) { is_clear_of(pin, patch.zone) }
   }
