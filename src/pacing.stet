@@ -1,7 +1,7 @@
 // Rounds a card's figures for a crew that paces out the holes.
 import time { Date, DayNumber }
 import ./course { Course }
-import ./ground { Bearing, Degrees, Distance, Number, compass_bearing }
+import ./ground { Degrees, Distance, compass_bearing }
 import ./plan { GreenPlan }
 import ./rotation { Pin, is_safe }
 import ./rules
@@ -112,7 +112,7 @@ pub proof fn every_row_adds_up(checked: Course, date: Date, figures: Figures) {
   }
 }
 
-// So a green is named under the legend just when rounding would have put its hole on bad ground.
+// A rounded card's row has round figures just when they're safe.
 pub proof fn is_round_unless_that_is_unsafe(checked: Course, date: Date, at: Size) {
   require date.day_number() >= checked.header.start.day_number() and at < checked.greens.size
   claim if rotation.pins_on(checked, date) is some(plain)
@@ -122,7 +122,7 @@ pub proof fn is_round_unless_that_is_unsafe(checked: Course, date: Date, at: Siz
   }
 }
 
-// Nor does a patch that begins after a date change which of its rows are rounded.
+// A dated line that begins after a date doesn't change that date's rounded card either.
 pub proof fn a_line_changes_no_earlier_rounding(a: Course, b: Course, date: Date, at: Size) {
   require at < a.greens.size and at < b.greens.size
 

@@ -1,4 +1,4 @@
-import ./ground { short }
+import ./ground { Number, short }
 import ./plan
 
 test "a distance goes to the nearest whole number, and a half goes up" {
