@@ -32,5 +32,5 @@ here has `reference 0`.
 4. **A hole can stay in one spot for two days without a warning.** `hole 5.6 angle 88` and `hole 6.4
    angle 92` both round to 6 yd at 90°. A `pin` at the place of the rotation's next hole does the same.
 5. **Tidying the file changes cards that may be printed already.** With two holes and `start
-   2027-01-01`, deleting an expired `closed 2027-01-02` moves 5 January from position 2 to 1. If a
-   third hole is then added, 4 January gets position 1, which the old file gave to 3 January.
+   2027-01-01`, deleting an expired `closed 2027-01-02` moves 5 January from position 2 to 1. With no
+   closure, adding a third hole on the evening of 3 January gives position 1 on both the 3rd and 4th.
