@@ -34,3 +34,41 @@ here has `reference 0`.
 5. **Tidying the file changes cards that may be printed already.** With two holes and `start
    2027-01-01`, deleting an expired `closed 2027-01-02` moves 5 January from position 2 to 1. With no
    closure, adding a third hole on the evening of 3 January gives position 1 on both the 3rd and 4th.
+
+## 2027-01-06, at 31fefda (where the first review didn't look)
+
+No bug was found.
+
+### What was tried, on the built program or the release that README.md describes
+- Text that resembles the grammar: about fifty odd lines, such as `green #2`, `course closed DATE`, a
+  list of dates, `on DATE` after `hole` or `steep`, `1e1` and `90°`. Also UTF-16, and CR alone.
+- Errors: one file with eleven mistakes, of all eight kinds that the checks find. It named the right
+  zone, patch and first pin, and `check`, `print` and `--round` gave the same text and exit code.
+- Twenty forms of the arguments, such as repeated options and options among the dates, and fourteen
+  file names, such as `help`, a date, and one that isn't UTF-8.
+- A file that arrives slowly, one that's overwritten while its cards print, and a reader that stalls
+  for 6 s on a non-blocking pipe. None of 5,000 cards or 100,000 errors was lost.
+- Every card's title for 400 years, and today's date in 598 time zones, matched Python's. `TZ=localtime`,
+  a link out of the zone folder, is refused with exit code 2.
+- 18 greens, each with 365 holes and 300 nested patches, print ten years of rounded cards in 0.8 s,
+  the same from both builds. 20,000 shuffled and repeated dates gave the same cards as that run.
+
+### For the owner to decide
+The first review's five cases are still open. These are new, with the worst first. Each exits with 0,
+and has `start 2027-04-01` and `reference 0` unless it says otherwise.
+1. **A zone whose bearings are swapped guards the wrong ground.** If a slope across north is written
+   with the smaller number first, as `steep 6 to 12 bearing 20 to 340`, then `hole 8 angle 0` is printed,
+   in the middle of the slope. Zones run clockwise, as README.md says, but swapped distances are refused
+   and swapped bearings aren't. Should `check` point out a zone that's over half a ring, but not whole?
+2. **A mistyped year is only caught if it's before `start`.** With `start 2026-04-01` and the holes
+   `5 angle 10` and `7 angle 100`, write `avoid 4 to 6 bearing 0 to 20 on 2026-05-01 to 2026-05-20` when
+   2027 was meant. The card for 2 May 2027 then cuts into the patch. The summary from `check` says
+   nothing of dated lines, so it can't show the slip.
+3. **`course closed 2027-04-01` closes nothing** in a file with no other `course` line. It's read as
+   the name, so every card is titled "closed 2027-04-01", and that day's has holes. Likewise, all of
+   `course Heron Point # gate code 4412` after the keyword goes on every card, as README.md warns.
+4. **A pin on a closed day is dropped without a warning.** With `closed 2027-04-02` and `pin 3 angle 0
+   on 2027-04-02`, the card only says that it's closed. The ticket for dated lines asked for this, but
+   someone who closes the course to the public for a tournament gets no card with its pins.
+5. **Reference keeps its value, but not its spelling.** With `--round`, `reference 045` is printed as
+   45°, and `350.50` as 350.5°. NOTES.md says so, but the ticket says "as it's written in the file".
