@@ -34,6 +34,12 @@ fn Span.text(self) -> Text {
   if @extra == 0 { date(@first) } else { "{date(@first)} to {date(@first + @extra)}" }
 }
 
+// Ground that's more than half a ring, but not a whole one, is written as two wedges.
+fn Wedge.parts(self) -> List<Wedge> {
+  if not (6 < @width + 1 < 12) { return [self] }
+  [Wedge { ..self, width: 5 }, Wedge { ..self, first: (@first + 6) % 12, width: @width - 6 }]
+}
+
 fn Wedge.text(self) -> Text {
   last = (@first + @width + 1) % 12
   bearings = if last == @first { "0 to 360" } else { "{@first * 30} to {last * 30}" }
@@ -102,8 +108,10 @@ fn ModelCourse.written(self) -> Written {
     }
 
     for patch in green.patches {
-      file.lines.push("avoid {patch.wedge.text()} on {patch.span.text()}")
-      if patch.span.first + patch.span.extra < 0 { file.blame("green {number}: this ends on") }
+      for wedge in patch.wedge.parts() {
+        file.lines.push("avoid {wedge.text()} on {patch.span.text()}")
+        if patch.span.first + patch.span.extra < 0 { file.blame("green {number}: this ends on") }
+      }
     }
 
     for hole in green.holes {

@@ -31,6 +31,14 @@ fn written(hundredths: Int) -> Text {
   if last > 0 { "{whole}.{tenth}{last}" } else if tenth > 0 { "{whole}.{tenth}" } else { "{whole}" }
 }
 
+// Ground that's more than half a ring, but not a whole one, is written as two zones.
+fn FineZone.parts(self) -> List<FineZone> {
+  half = turn / 2
+  if not (half < @width < turn) { return [self] }
+  rest = FineZone { ..self, first: (@first + half) % turn, width: @width - half }
+  [FineZone { ..self, width: half }, rest]
+}
+
 fn FineZone.line(self) -> Text {
   bearings = if @width == turn {
     "0 to 360"
@@ -98,7 +106,8 @@ data Expected {
 fn Expected.add(edit self, green: FineGreen, number: Int, all_zones: [FineZone], day: Day) {
   @lines.append(["", "green {number}  # not hole 1 angle 2"])
   first_zone_line = @lines.size + 1
-  for zone in green.zones { @lines.push(zone.line()) }
+  zones = green.zones.flat_map(zone => zone.parts())
+  for zone in zones { @lines.push(zone.line()) }
   @lines.append(["# steep 0 to 99 bearing 0 to 360", "\treference {written(green.reference)}"])
 
   for at, corner in green.holes {
@@ -106,7 +115,7 @@ fn Expected.add(edit self, green: FineGreen, number: Int, all_zones: [FineZone],
     (distance, bearing) = (written(place.distance), written(place.bearing))
     angle = written(green.angle_to(place))
     @lines.push("  hole {distance} angle {angle}")
-    if green.zones.find_where(zone => zone.holds(place)) is some(zone_at) {
+    if zones.find_where(zone => zone.holds(place)) is some(zone_at) {
       @errors.push(
         "pins: course.txt: line {@lines.size}: green {number}: the hole at distance {distance}, compass bearing {bearing}, is in or on the edge of the steep zone on line {first_zone_line + zone_at}"
       )

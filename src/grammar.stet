@@ -81,7 +81,7 @@ pub spec fn reference_on(line: Str) -> Degrees? {
   degrees_in(bearing)
 }
 
-// The shape of a steep zone or a patch.
+// The shape of a steep zone or a patch. It's a whole ring, or else up to half of one.
 spec fn zone_in(near: [u8], far: [u8], first: [u8], last: [u8]) -> Zone? {
   zone = Zone {
     near: try distance_in(near),
@@ -90,8 +90,12 @@ spec fn zone_in(near: [u8], far: [u8], first: [u8], last: [u8]) -> Zone? {
     last: try degrees_in(last),
   }
 
-  is_ambiguous = zone.first == zone.last or (zone.first == 360 and zone.last == 0)
-  if zone.near <= zone.far and not is_ambiguous { zone } else { none }
+  is_whole = zone.first == 0 and zone.last == 360
+  is_up_to_half = any turns in 0..=1 {
+    0 < zone.last.units + turns * 36_000 - zone.first.units <= 18_000
+  }
+
+  if zone.near <= zone.far and (is_whole or is_up_to_half) { zone } else { none }
 }
 
 pub spec fn zone_on(line: Str) -> Zone? {

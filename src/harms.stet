@@ -3,7 +3,7 @@
 import time { Date }
 import ./course { Rejected }
 import ./grammar { green_on, hole_on, is_section, patch_on, reference_on, zone_on }
-import ./ground { touches }
+import ./ground { Distance, Zone, touches }
 import ./pacing { Figures }
 import ./plan { GreenPlan, Hole, Patch, Steep }
 
@@ -119,6 +119,50 @@ pub proof fn a_reference_is_never_guessed(text: Str, green_at: Size, end: Size) 
     section_is_a_green(written.greens, lines, green_at, end, 0)
     no_reference_is_invented(lines, green_at + 1, end)
   }
+}
+
+// Away from the center marker, only the zone's two edges can be in opposite directions, unless it's
+// a whole ring.
+spec fn keeps_to_one_side(zone: Zone) -> Bool {
+  (zone.first == 0 and zone.last == 360) or every distance: Distance {
+    every way in 0..36_000 {
+      if distance > 0 and touches(zone, distance, way) and touches(zone, distance, way + 18_000) {
+        way == zone.first.units % 36_000 or way == zone.last.units % 36_000
+      }
+    }
+  }
+}
+
+// No file is read with a zone or a patch that's more than half a ring, but not a whole one.
+pub proof fn no_zone_is_inside_out(text: Str) {
+  claim if plan.parse(text) returns written {
+    every green in written.greens {
+      (every steep in green.zones { keeps_to_one_side(steep.zone) })
+        and every patch in green.patches { keeps_to_one_side(patch.zone) }
+    }
+  }
+
+  spec lines = text.lines()
+  if plan.parse(text) returns written {
+    prove every at, green in written.greens {
+      (every steep in green.zones { keeps_to_one_side(steep.zone) })
+        and every patch in green.patches { keeps_to_one_side(patch.zone) }
+    } by {
+      lines_keep_to_one_side(
+        lines,
+        green.line,
+        grammar.line_before(written.greens, at + 1, lines.size),
+      )
+    }
+  }
+}
+
+proof fn lines_keep_to_one_side(lines: [Str], after: Int, end: Int) {
+  decreases end
+  claim every steep in grammar.zones_between(lines, after, end) { keeps_to_one_side(steep.zone) }
+  claim every patch in grammar.patches_between(lines, after, end) { keeps_to_one_side(patch.zone) }
+
+  if end > 0 { lines_keep_to_one_side(lines, after, end - 1) }
 }
 
 // Looks for the section's green among those from the index `from` on.

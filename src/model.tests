@@ -20,6 +20,13 @@ data ModelGreen { reference: Step, zones: FewZones, holes: FewHoles }
 
 type FewGreens = List<ModelGreen> where 1 <= it.size <= 3
 
+// Ground that's more than half a ring, but not a whole one, takes two lines.
+fn ModelZone.lines(self) -> List<Text> {
+  if not (6 < @width < 12) { return [@line()] }
+  rest = ModelZone { ..self, first: (@first + 6) % 12, width: @width - 6 }
+  [ModelZone { ..self, width: 6 }.line(), rest.line()]
+}
+
 fn ModelZone.line(self) -> Text {
   step = (@first + @width) % 12
   last = if step == 0 and @ends_at_360 { 360 } else { step * 30 }
@@ -64,7 +71,7 @@ test "the cards and the errors agree with the model" (greens: FewGreens, day: Da
       }
     }
 
-    for zone in green.zones { lines.push(zone.line()) }
+    for zone in green.zones { lines.append(zone.lines()) }
     lines.push("reference {green.reference * 30}")
     rows.push(green.row(number, day))
   }
@@ -95,7 +102,7 @@ test "a hole is refused exactly when the model finds it in the zone" {
 
   for reference in [0, 5, 12] {
     for angle in 0..=12 {
-      text = "start 2027-04-01\nunits feet\ngreen 1\nreference {reference * 30}\n{zone.line()}\nhole 2 angle {angle * 30}"
+      text = "start 2027-04-01\nunits feet\ngreen 1\nreference {reference * 30}\n{zone.lines().join("\n")}\nhole 2 angle {angle * 30}"
       expect is_refused(plan.parse(text)) == zone.holds(ModelHole { distance: 2, angle }, reference)
     }
   }

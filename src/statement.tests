@@ -91,15 +91,32 @@ test "the largest number is read, and the next one is refused" {
   expect parse_number(each("92233720368547758.08", "92233720368547759")) is none
 }
 
-test "a zone's four edges are read exactly" (
+test "a zone's four edges are read exactly, but only the short way round" (
   near: Distance,
   far: Distance,
   first: ground.Bearing,
   last: ground.Bearing,
 ) {
   if first == last { return }
-  zone = Zone { near: min(near, far), far: max(near, far), first, last }
-  expect parse("steep {zone.near} to {zone.far} bearing {first} to {last}") == :detail(:steep(zone))
+  for (from, to) in [(first, last), (last, first)] {
+    zone = Zone { near: min(near, far), far: max(near, far), first: from, last: to }
+    line = "steep {zone.near} to {zone.far} bearing {from} to {to}"
+    if (to.units - from.units).floor_mod(36_000) <= 18_000 {
+      expect parse(line) == :detail(:steep(zone))
+    } else {
+      expect refusal(line).contains("did you mean {to} to {from}?")
+    }
+  }
+}
+
+test "half a ring is the limit, whether north is written as 0 or as 360" {
+  expect refusal("steep 4 to 9 bearing {each("0 to 180", "360 to 180", "180 to 0", "180 to 360")}")
+    == "accepted"
+
+  (first, last) =
+    each(("0", "180.01"), ("360", "180.01"), ("179.99", "0"), ("0.01", "360"), ("0", "359.99"))
+  expect refusal("steep 4 to 9 bearing {first} to {last}").contains("mean {last} to {first}?")
+  expect refusal("steep 4 to 9 bearing {last} to {first}") == "accepted"
 }
 
 expect parse("steep 4.5 to 4.5 bearing 339.75 to 020.5")
@@ -147,6 +164,7 @@ test "a patch's shape is refused for the same reasons as a steep zone's" {
     "9 to 4 bearing 10 to 20",
     "4 to 9 bearing 90 to 90",
     "4 to 9 bearing 360 to 0",
+    "4 to 9 bearing 20 to 340",
     "4 to 9.001 bearing 0 to 361",
   )
   reason = refusal("steep {shape}")
