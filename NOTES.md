@@ -22,6 +22,7 @@
 9. With two or more positions free, a green never takes the rotation position that it last used.
 10. `--round` never changes which position a green takes on a date, or what's refused.
 11. In every row, Compass is Reference plus Angle as they're printed, going round at 360.
+12. No file is accepted with a zone or patch that's more than half a ring, but not a whole one.
 
 ## Other rules
 - Any mistake in the file stops every card, whatever dates were asked for.
@@ -41,6 +42,8 @@
 - A green without a reference is an error even if it has no zones. The error gives its `green` line.
 - A zone whose two bearings are the same, or are `360 to 0`, is refused, since it could mean one
   direction or all of them. So is one that gives its farther distance first.
+- A zone or patch that's too wide is a line that can't be read. Its error swaps the bearings as
+  they're written.
 - A zone may have no depth, as in `steep 4.5 to 4.5`, and may overlap or repeat another.
 - A number may be written as `.5`, `5.` or `4.500`, since none of those has to be rounded.
 - In the course's name, a run of spaces or tabs is printed as one space.

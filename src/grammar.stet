@@ -82,7 +82,8 @@ pub spec fn reference_on(line: Str) -> Degrees? {
 }
 
 // The shape of a steep zone or a patch. It's a whole ring, or else up to half of one.
-spec fn zone_in(near: [u8], far: [u8], first: [u8], last: [u8]) -> Zone? {
+pub spec fn zone_in(near: [u8], far: [u8], first: [u8], last: [u8]) -> Zone? {
+  opaque
   zone = Zone {
     near: try distance_in(near),
     far: try distance_in(far),

@@ -16,6 +16,11 @@ pub type Bearing = Number where 0 <= it < 360
 // It wraps past north if `last` is below `first`, and is a whole ring if they're 0 and 360.
 pub data Zone { near: Distance, far: Distance, first: Degrees, last: Degrees }
 
+// Returns how far the zone runs clockwise.
+pub fn Zone.width(self) -> Degrees {
+  if @last < @first { @last + 360 - @first } else { @last - @first }
+}
+
 // Writes 5.50 as 5.5, and 90.00 as 90.
 pub fn short(number: Number) -> Text { number.text().without_trailing_zeros() }
 

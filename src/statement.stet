@@ -166,6 +166,8 @@ fn parse_degrees(word: Str) -> Degrees {
 }
 
 fn parse_zone(keyword: Keyword, near: Str, far: Str, first: Str, last: Str) -> Zone {
+  claim grammar.zone_in(near, far, first, last) == if succeeds { result } else { none }
+
   zone = Zone {
     near: parse_distance(near),
     far: parse_distance(far),
@@ -183,6 +185,13 @@ fn parse_zone(keyword: Keyword, near: Str, far: Str, first: Str, last: Str) -> Z
   if zone.first == zone.last or (zone.first == 360 and zone.last == 0) {
     fail BadLine {
       reason: "bearings {first} to {last} could mean one direction or all of them; for a whole ring, write 0 to 360",
+    }
+  }
+
+  // Swapped bearings would guard all but the ground that was meant.
+  if 180 < zone.width() < 360 {
+    fail BadLine {
+      reason: "bearings {first} to {last} run more than 180 degrees clockwise; did you mean {last} to {first}? Ground that's really so wide takes two lines",
     }
   }
 
