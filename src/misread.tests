@@ -65,3 +65,16 @@ test "half rings, a whole ring and a name like Closed Loop are accepted" with sc
     """
   expect_result(file, "print course.txt 2027-04-01", CommandResult { stdout: card })
 }
+
+test "a closure that's written after `course` isn't taken for the name" with scenarios {
+  file = """
+    course closed 2027-04-02
+    start 2027-04-01
+    units yards
+    green 1
+      reference 0
+      hole 5 angle 10
+    """
+  error = `line 1: a name can't begin with "closed"; a closure is a line like "closed 2027-04-02 to 2027-04-03"`
+  expect_result(file, "print course.txt 2027-04-02", refused(error))
+}
