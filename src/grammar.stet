@@ -125,10 +125,12 @@ pub spec fn pin_on(line: Str) -> (Distance, Degrees, DayNumber)? {
   (try distance_in(distance), try degrees_in(angle), date.day_number())
 }
 
-// A `#` in the course's name doesn't begin a comment.
+// A `#` in the course's name doesn't begin a comment. The name's first word isn't `closed`.
 pub spec fn is_name_line(line: Str) -> Bool {
   opaque
-  words_on(line) is ["course", ..] and line.word_list() is ["course", _, ..]
+  words_on(line) is ["course", ..]
+    and line.word_list() is ["course", _, ..]
+    and line.word_list() is not [_, "closed", ..]
 }
 
 pub spec fn is_heading(line: Str) -> Bool {

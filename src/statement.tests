@@ -1,3 +1,6 @@
+import ./course
+import ./plan
+
 fn refusal(line: Str) -> Text {
   _ = parse(line) catch e { return e.reason }
   "accepted"
@@ -26,6 +29,30 @@ expect parse("course  The Links\tat Heron   Point ")
   == :heading(:course("The Links at Heron Point"))
 
 expect refusal("course#2 at Pinehurst") == `expected a line like "course Heron Point"`
+
+test "only the word `closed` itself can't begin a name" {
+  expect refusal(each("course closed", " course\tclosed  on Mondays", "course closed # frost"))
+    .starts_with(`a name can't begin with "closed"`)
+
+  name = each("Closed Loop", "CLOSED", "closed-loop", "closed#2", "# closed", "Never closed")
+  expect parse("course {name}") == :heading(:course(name))
+}
+
+fn is_accepted(lines: [Text]) -> Bool {
+  _ = course.check(plan.parse(lines.join("\n"))) catch _ { return false }
+  true
+}
+
+// The file has a line of every kind but a name, so a kind that's added later is tried too.
+test "no kind of line can be lost by being read as the course's name" {
+  var lines =
+    Keyword.all.filter(keyword => keyword != :course).map(keyword => Text(keyword.example))
+  expect is_accepted(lines)
+
+  at = each(0..lines.size)
+  lines[at] = "course {lines[at]}"
+  expect not is_accepted(lines)
+}
 
 test "every distance and angle is read exactly" (distance: Distance, angle: Degrees) {
   expect parse("hole {distance} angle {angle}") == :detail(:hole(distance, angle))
