@@ -47,6 +47,7 @@
 - A zone may have no depth, as in `steep 4.5 to 4.5`, and may overlap or repeat another.
 - A number may be written as `.5`, `5.` or `4.500`, since none of those has to be rounded.
 - In the course's name, a run of spaces or tabs is printed as one space.
+- A name's first word ends at a space or a tab, so `closed-loop` and `closed#2` are names.
 - A green's number, its reference, `course`, `start` and `units` may be given only once.
 - Within a green, only the order of the holes matters to the cards.
 - Days are counted from `start` for every green, so adding or removing a hole can change any day's

@@ -78,7 +78,7 @@ pub fn parse(line: Str) -> Statement? {
   match words[..] {
     // The name is the whole rest of the line, since courses have names such as "Pinehurst #2".
     ["course", ..] if line.words().list() is ["course", _, ..] =>
-      :heading(:course(line.words().list()[1..].join(" ")))
+      :heading(:course(parse_name(line.words().list()[1..])))
     ["start", date] => :heading(:start(parse_date(date)))
     ["units", unit] => :heading(:units(parse_unit(unit)))
     ["closed", date] => :heading(:closed(parse_days(date, date)))
@@ -111,6 +111,17 @@ pub fn may_begin_a_green(line: Str) -> Bool {
 
 fn expected(wanted: Str, found: Str) -> BadLine {
   BadLine { reason: "expected {wanted}, but found \"{found}\"" }
+}
+
+// A closure is optional, so nothing else would notice one that was taken for the name.
+fn parse_name(words: [Str]) -> Text {
+  if words is ["closed", ..] {
+    fail BadLine {
+      reason: "a name can't begin with \"closed\"; a closure is a line like \"{Keyword.closed.example}\"",
+    }
+  }
+
+  words.join(" ")
 }
 
 fn parse_date(word: Str) -> Date {
