@@ -9,8 +9,8 @@ const legend = """
   green's reference. Compass is the bearing from the marker to the hole.
   """
 
-fn open_card(day: Str, rows: [Text]) -> Text {
-  "Hole placements for {day}\n\n{column_names}\n{rows.join("\n")}\n\n{legend}\n\n"
+fn open_card(day: Str, rows: [Text], notes: Str = "") -> Text {
+  "Hole placements for {day}\n\n{column_names}\n{rows.join("\n")}\n\n{legend}\n{notes}\n"
 }
 
 fn printed(title: Str, cards: [Text]) -> CommandResult {
@@ -159,7 +159,11 @@ test "closures, pins and patches together still give a card in the year 9999" wi
     """
   cards: List<Text> = [
     "Closed on Friday 2 April 2027\n\n",
-    open_card("Monday 5 April 2027", ["    2    2 of 3    2.5 ft   270°       135°      45°  NE"]),
+    open_card(
+      "Monday 5 April 2027",
+      ["    2    2 of 3    2.5 ft   270°       135°      45°  NE"],
+      notes: "Green 2's hole is in the same spot as on the last open day.\n",
+    ),
     open_card("Tuesday 6 April 2027", ["    2    3 of 3      4 ft     0°       135°     135°  SE"]),
     open_card("Friday 31 December 9999", [
       "    2    2 of 3    2.5 ft   270°       135°      45°  NE",
