@@ -56,20 +56,22 @@ fn ModelGreen.rests(self, spot: Spot, day: Int) -> Bool {
   })
 }
 
-// Returns the start of the green's row for each open day, and the first day with no free position.
-fn ModelGreen.walk(self, closures: [Span]) -> (Map<Int, Text>, Int?) {
-  var rows = Map<Int, Text>(), at = @holes.size - 1
+data Row { position: Text, spot: Spot }
+
+// Returns the green's row for each open day, and the first day with no free position.
+fn ModelGreen.walk(self, closures: [Span]) -> (Map<Int, Row>, Int?) {
+  var rows = Map<Int, Row>(), at = @holes.size - 1
   for day in 0..day_count {
     if closures.any(span => span.has(day)) { continue }
     if @pins.first_where(pin => pin.day == day) is some(pin) {
-      rows[day] = "fixed {pin.spot.distance} ft {pin.spot.angle * 30}°"
+      rows[day] = Row { position: "fixed", spot: pin.spot }
       continue
     }
 
     if @holes.all(hole => @rests(hole, day)) { return (rows, day) }
     at = (at + 1) % @holes.size
     while @rests(@holes[at], day) { at = (at + 1) % @holes.size }
-    rows[day] = "{at + 1} of {@holes.size} {@holes[at].distance} ft {@holes[at].angle * 30}°"
+    rows[day] = Row { position: "{at + 1} of {@holes.size}", spot: @holes[at] }
   }
 
   (rows, none)
@@ -133,10 +135,22 @@ fn ModelCourse.expect_card(self, card: Str, day: Int) {
   }
 
   expect lines.count(line => line.contains("°")) == @greens.size
+  var notes = ""
   for number, green in @greens {
-    row = green.walk(@closures).0.get(day) else panic("an open day has a row")
-    expect lines[3 + number].starts_with("{number} {row} ")
+    rows = green.walk(@closures).0
+    Row { position, spot } = rows.get(day) else panic("an open day has a row")
+    expect lines[3 + number].starts_with(
+      "{number} {position} {spot.distance} ft {spot.angle * 30}° "
+    )
+
+    last_open = rows.keys().filter(open => open < day).max() else continue
+    last = rows[last_open].spot
+    if spot == last or spot.distance + last.distance == 0 {
+      notes.add("Green {number}'s hole is in the same spot as on the last open day.\n")
+    }
   }
+
+  expect card.ends_with("to the hole.\n{notes}\n")
 }
 
 fn cards_in(output: Str) -> List<Text> {

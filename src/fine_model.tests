@@ -94,13 +94,21 @@ fn FineGreen.figures(self, place: Place) -> Text {
 }
 
 // A rotation file, with the errors that it should get, or else the rows of one day's card, with and
-// without rounding, and the lines that rounding adds to its legend.
+// without rounding, and the lines that follow its legend.
 data Expected {
   lines: List<Text>,
   errors: List<Text> = [],
   rows: List<Text> = [],
   rounded_rows: List<Text> = [],
   notes: Text = "Figures are rounded for pacing.\n",
+  unmoved: Text = "",
+  rounded_unmoved: Text = "",
+}
+
+// Returns the line for a hole that's where it was yesterday, or else nothing.
+fn unmoved_line(number: Int, today: Place, yesterday: Place) -> Text {
+  if today != yesterday and today.distance + yesterday.distance > 0 { return "" }
+  "Green {number}'s hole is in the same spot as on the last open day.\n"
 }
 
 fn Expected.add(edit self, green: FineGreen, number: Int, all_zones: [FineZone], day: Day) {
@@ -129,6 +137,12 @@ fn Expected.add(edit self, green: FineGreen, number: Int, all_zones: [FineZone],
       if paced is none {
         @notes.add("Don't round green {number}: its hole would be on steep or resting ground.\n")
       }
+
+      if day > 0 {
+        last = green.holes[(day - 1) % green.holes.size].place(all_zones)
+        @unmoved.add(unmoved_line(number, place, last))
+        @rounded_unmoved.add(unmoved_line(number, paced else place, green.paced(last) else last))
+      }
     }
   }
 }
@@ -154,7 +168,8 @@ fn expect_agreement(greens: [FineGreen], day: Day) {
     if expected.errors.is_empty() {
       expect rows_in(ran.stdout) == expected.rows
       expect rows_in(rounded.stdout) == expected.rounded_rows
-      expect rounded.stdout.ends_with("to the hole.\n{expected.notes}\n")
+      expect ran.stdout.ends_with("to the hole.\n{expected.unmoved}\n")
+      expect rounded.stdout.ends_with("to the hole.\n{expected.notes}{expected.rounded_unmoved}\n")
       expect ran.stdout.contains(" {day + 1} February 2027\n") and ran.exit_code == 0
     } else {
       expect ran.exit_code == 1 and ran.stdout == "" and rounded.stdout == ""
