@@ -8,6 +8,7 @@ import ./pacing { Figures }
 import ./rotation { Pin }
 import ./rules
 import ./statement { Unit }
+import ./wear
 
 const column_names: List<Text> = ["Green", "Position", "Distance", "Angle", "Reference", "Compass"]
 
@@ -33,6 +34,14 @@ pub fn render(checked: Course, date: Date, figures: Figures) -> Text {
       and every at, pin in pins { rows[at + 1] == row(pin, checked.header.unit) }
   }
 
+  // This card's own pins are compared with the last open day's, in the same figures.
+  claim wear.unmoved_greens.calls.size == unicode.format_table.calls.size
+  claim before wear.unmoved_greens(compared, on, with_figures, today) {
+    (compared, on, with_figures) == (checked, date, figures)
+      and last pacing.pins_shown(checked, date, figures) returned some(pins)
+      and today == pins
+  }
+
   var card = ""
   if checked.header.name is some(name) { card.add("{name}\n") }
   day = zone.format("%A %-d %B %Y", date.start_of_day())
@@ -46,6 +55,10 @@ pub fn render(checked: Course, date: Date, figures: Figures) -> Text {
   card.add(unicode.format_table(rows, List.filled(column_names.size, unicode.Align.right)))
   card.add("\n{legend}\n")
   if figures is :rounded { card.add(rounding_notes(placed)) }
+  for green in wear.unmoved_greens(checked, date, figures, placed) {
+    card.add("Green {green}'s hole is in the same spot as on the last open day.\n")
+  }
+
   card
 }
 

@@ -1,5 +1,7 @@
 // Checks a plan. Cards are made only from a Course, and only this module can make one.
 import time { Date, DayNumber }
+import ./closures
+import ./dates { Days }
 import ./ground { Bearing, Degrees, compass_bearing, touches }
 import ./plan { Fixed, GreenPlan, Header, Hole, Mistake, Patch, Plan, Steep }
 import ./rules { is_blocked, rests }
@@ -20,7 +22,12 @@ pub type Green {
     not is_misplaced(@written, pin) and not is_repeat(@written, at)
   }
 
-pub type Course { pub readonly header: Header, pub readonly greens: List<Green> }
+pub type Course {
+  pub readonly header: Header,
+  pub readonly greens: List<Green>,
+  pub readonly closed: List<Days>,
+}
+  claim closures.are_the_runs(@closed, @header)
   claim every green in @greens { schedule.are_right(green.stretches, @header, green.written) }
   claim every green in @greens { is_never_blocked(@header, green.written) }
 
@@ -220,7 +227,7 @@ pub fn check(plan: Plan) -> Course fails Rejected {
     greens.push(Green { written: green, reference, stretches })
   }
 
-  Course { header: plan.header, greens }
+  Course { header: plan.header, greens, closed: closures.runs_of(plan.header) }
 }
 
 fn faults_in_order(plan: Plan) -> List<Fault> {

@@ -1,5 +1,6 @@
 // Works out where every hole goes on a date.
 import time { Date, DayNumber }
+import ./closures
 import ./course { Course, Green }
 import ./ground { Bearing, Degrees, Distance, Zone, compass_bearing, touches }
 import ./plan { GreenPlan, Header, Hole }
@@ -64,7 +65,7 @@ pub fn pins_on(checked: Course, date: Date) -> List<Pin>? {
   }
 
   day = date.day_number()
-  if schedule.is_closed(checked.header, day) { return none }
+  if closures.run_on(checked.closed, day) is not none { return none }
   checked.greens.map(green => pin_on(checked.header, green, day))
 }
 

@@ -147,7 +147,7 @@ pub fn position_on(stretches: [Stretch], day: DayNumber) -> Size {
   stretches[stretches.partition_point(stretch => stretch.days.last < day)].position_on(day)
 }
 
-pub fn is_closed(header: Header, day: DayNumber) -> Bool {
+fn is_closed(header: Header, day: DayNumber) -> Bool {
   claim result == rules.is_closed(header, day)
 
   header.closures.any(closure => closure.days.has(day))

@@ -35,3 +35,12 @@ tail -n "$(wc -l < last)" cards | cmp - last
 timeout 5 "$PROGRAM" print dated.txt 9990-01-01 --days 3652 --round > rounded
 awk '/ ft / { print $1, $2 }' cards > positions
 awk '/ ft / { print $1, $2 }' rounded | cmp - positions
+
+# The last open day is found at once, across 3,000 closures that last nearly eight thousand years.
+awk 'BEGIN {
+  print "start 2027-01-01"; print "units feet"; print "closed 2027-01-02 to 6998-12-31"
+  for (year = 6999; year <= 9998; year++) print "closed " year "-01-01 to " year "-12-31"
+  print "green 1"; print "reference 0"; print "hole 5 angle 0"
+}' > shut.txt
+timeout 5 "$PROGRAM" print shut.txt $(yes 9999-01-01 | head -n 5000) > cards
+test "$(grep -c 'is in the same spot' cards)" = 5000
