@@ -44,7 +44,7 @@ test "each unit has its own symbol" {
   expect first_card(greens.replace("meters", unit)).contains(" 5.5 {symbol} ")
 }
 
-test "a closed day's card has only the name and the date" {
+test "with no pins, a closed day's card has only the name and the date" {
   closed = "closed 2027-04-01\n{greens}"
   expect first_card(closed) == "Closed on Thursday 1 April 2027\n"
   expect first_card("course Heron Point\n{closed}")

@@ -54,7 +54,7 @@ test "closed days get a card, even with a pin, and the rotation waits" with scen
       "    2    1 of 3      6 yd    90°       135°     225°  SW",
     ]),
     "Closed on Friday 2 April 2027\n\n",
-    "Closed on Saturday 3 April 2027\n\n",
+    "Closed on Saturday 3 April 2027\nGreen 1's pin isn't used, since no holes are cut today.\n\n",
     open_card("Sunday 4 April 2027", [
       "    1    2 of 4      7 yd   100°       350°      90°  E",
       "    2    2 of 3    2.5 yd   270°       135°      45°  NE",

@@ -161,3 +161,39 @@ test "a rounded card is compared with the last open day's rounded card" with sce
 
   expect_cards(file, "print course.txt 2027-04-02 --round", cards)
 }
+
+test "a closed day's card names each green whose pin isn't used" with scenarios {
+  file = """
+    course Heron Point
+    start 2027-04-01
+    units yards
+    closed 2027-04-02 to 2027-04-03
+    green 7
+      reference 135
+      hole 6 angle 90
+      pin 4 angle 45 on 2027-04-02
+    green 2
+      reference 10
+      hole 6 angle 90
+    green 1
+      reference 0
+      hole 5 angle 10
+      pin 3 angle 0 on 2027-04-02
+    """
+
+  cards = """
+    Heron Point
+    Closed on Friday 2 April 2027
+    Green 7's pin isn't used, since no holes are cut today.
+    Green 1's pin isn't used, since no holes are cut today.
+
+    - - - - - - - - - - - - - - - - - - - - - - - - - - - - - - - - - - - -
+
+    Heron Point
+    Closed on Saturday 3 April 2027
+
+
+    """
+
+  expect_cards(file, "print course.txt 2027-04-02 --days 2{each("", " --round")}", cards)
+}
