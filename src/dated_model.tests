@@ -130,7 +130,14 @@ fn ModelCourse.expect_card(self, card: Str, day: Int) {
   lines = card.lines().map(line => line.words().list().join(" "))
   expect lines[0].ends_with(" {day + 10} April 2027")
   if @closures.any(span => span.has(day)) {
-    expect lines[0].starts_with("Closed on ") and lines[1..] == [""]
+    var unused = List<Text>()
+    for number, green in @greens {
+      if green.pins.any(pin => pin.day == day) {
+        unused.push("Green {number}'s pin isn't used, since no holes are cut today.")
+      }
+    }
+
+    expect lines[0].starts_with("Closed on ") and lines[1..] == unused + [""]
     return
   }
 
@@ -174,6 +181,14 @@ fn expect_agreement(model: ModelCourse) {
     cards = cards_in(ran.stdout)
     expect ran.exit_code == 0 and cards.size == day_count
     for day, card in cards { model.expect_card(card, day) }
+
+    // No pin vanishes: its day's card has it in a row, or says that it isn't used.
+    for number, green in model.greens {
+      for pin in green.pins {
+        card = cards[pin.day].words().list().join(" ")
+        expect card.contains(" {number} fixed ") != card.contains("Green {number}'s pin isn't used")
+      }
+    }
 
     // A card doesn't depend on which others are asked for.
     expect cards_in(run_command("print course.txt {date(12)} {date(5)} {date(12)}").stdout)
