@@ -24,6 +24,7 @@
 11. In every row, Compass is Reference plus Angle as they're printed, going round at 360.
 12. No file is accepted with a zone or patch that's more than half a ring, but not a whole one.
 13. A card says that a green's hole is in the same spot as on the last open day exactly when it is.
+14. Every pin is on its day's card, either as a `fixed` row or in a line that says it isn't used.
 
 ## Other rules
 - Any mistake in the file stops every card, whatever dates were asked for.

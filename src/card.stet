@@ -42,10 +42,15 @@ pub fn render(checked: Course, date: Date, figures: Figures) -> Text {
       and today == pins
   }
 
+  // Just a closed day's card looks for unused pins, and they're that day's.
+  claim rotation.greens_with_pins.calls.size == 1 - unicode.format_table.calls.size
+  claim before rotation.greens_with_pins(searched, on) { (searched, on) == (checked, date) }
+
   var card = ""
   if checked.header.name is some(name) { card.add("{name}\n") }
   day = zone.format("%A %-d %B %Y", date.start_of_day())
-  placed = pacing.pins_shown(checked, date, figures) else return "{card}Closed on {day}\n"
+  placed = pacing.pins_shown(checked, date, figures)
+    else return "{card}Closed on {day}\n{unused_pin_notes(checked, date)}"
   card.add("Hole placements for {day}\n\n")
 
   var rows: List<List<Text>> = [column_names]
@@ -60,6 +65,16 @@ pub fn render(checked: Course, date: Date, figures: Figures) -> Text {
   }
 
   card
+}
+
+// Names each green with a pin on a closed day, since the closure may be the mistake.
+fn unused_pin_notes(checked: Course, date: Date) -> Text {
+  var notes = ""
+  for green in rotation.greens_with_pins(checked, date) {
+    notes.add("Green {green}'s pin isn't used, since no holes are cut today.\n")
+  }
+
+  notes
 }
 
 // Names each green that wasn't rounded, or the crew would round it themselves, over the edge.

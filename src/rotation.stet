@@ -69,6 +69,21 @@ pub fn pins_on(checked: Course, date: Date) -> List<Pin>? {
   checked.greens.map(green => pin_on(checked.header, green, day))
 }
 
+// Returns the numbers of the greens that have a `pin` line for this date, in the file's order.
+pub fn greens_with_pins(checked: Course, date: Date) -> List<Int> {
+  claim result
+    == checked.greens
+      .filter(green => rules.has_pin(green.written, date.day_number()))
+      .map(green => green.written.number)
+
+  day = date.day_number()
+  checked.greens.filter_map(green => if green.written.pins.any(pin => pin.day == day) {
+    green.written.number
+  } else {
+    none
+  })
+}
+
 fn pin_on(header: Header, green: Green, day: DayNumber) -> Pin {
   proved require day >= header.start.day_number() and not rules.is_closed(header, day)
   proved require schedule.are_right(green.stretches, header, green.written)
