@@ -12,11 +12,19 @@ pub spec fn is_steep(hole: Hole, reference: Degrees, steep: Steep) -> Bool {
   touches(steep.zone, hole.distance, reference.units + hole.angle.units)
 }
 
+// The map has every pin's day, and nothing but pins.
+spec fn is_index_of(pin_by_day: Map<DayNumber, Hole>, pins: [Fixed]) -> Bool {
+  (every pin in pins { pin_by_day.has(pin.day) })
+    and every day, hole in pin_by_day { pins.has(Fixed { hole, day }) }
+}
+
 pub type Green {
   pub readonly written: GreenPlan,
   pub readonly reference: Degrees,
   pub readonly stretches: List<Stretch>,
+  pub readonly pin_by_day: Map<DayNumber, Hole>,
 }
+  claim is_index_of(@pin_by_day, @written.pins)
   claim @written.reference == @reference and is_sound(@written)
   claim every at, pin in @written.pins {
     not is_misplaced(@written, pin) and not is_repeat(@written, at)
@@ -224,10 +232,16 @@ pub fn check(plan: Plan) -> Course fails Rejected {
       panic("a green with no faults always has a free position")
     }
 
-    greens.push(Green { written: green, reference, stretches })
+    greens.push(Green { written: green, reference, stretches, pin_by_day: index_of(green.pins) })
   }
 
   Course { header: plan.header, greens, closed: closures.runs_of(plan.header) }
+}
+
+fn index_of(pins: [Fixed]) -> Map<DayNumber, Hole> {
+  claim is_index_of(result, pins)
+
+  Map.of(pins, pin => (pin.day, pin.hole))
 }
 
 fn faults_in_order(plan: Plan) -> List<Fault> {

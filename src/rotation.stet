@@ -77,7 +77,7 @@ pub fn greens_with_pins(checked: Course, date: Date) -> List<Int> {
       .map(green => green.written.number)
 
   day = date.day_number()
-  checked.greens.filter_map(green => if green.written.pins.any(pin => pin.day == day) {
+  checked.greens.filter_map(green => if green.pin_by_day.has(day) {
     green.written.number
   } else {
     none
@@ -91,9 +91,7 @@ fn pin_on(header: Header, green: Green, day: DayNumber) -> Pin {
   claim belongs_to(result, header, green.written, day)
   claim is_safe(result, green.written, day)
 
-  if green.written.pins.first_where(pin => pin.day == day) is some(fixed) {
-    return placed(green, fixed.hole, none)
-  }
+  if green.pin_by_day.get(day) is some(hole) { return placed(green, hole, none) }
 
   proof rules.takes_a_free_position(header, green.written, day)
   index = schedule.position_on(green.stretches, day)
