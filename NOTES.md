@@ -1,10 +1,7 @@
 # Notes
 
 ## Open questions
-- What should `--round` print when the round figures would break rule 1? The ticket rounds every row,
-  but a safe hole at 5.6 rounds to 6, onto the edge of `steep 6 to 12`. For now that row keeps both
-  of its surveyed figures, and a line under the legend names its green. The crew has no tape, so you
-  may prefer the nearest safe round figures, or an error, but the ticket asks for neither.
+None.
 
 ## Rules that must always hold
 1. No card puts a hole, fixed or not, in or on the edge of one of its green's steep zones, or of a
@@ -40,7 +37,7 @@
 - A green without a reference isn't checked against its zones or patches. Neither it nor a green
   without holes is also reported as having no free position.
 - A hole on the center marker is in every zone or patch that starts at distance 0, whatever its angle.
-- There's no margin: a hole that's 0.01 outside an edge is accepted.
+- There's no margin: a hole that's 0.01 outside an edge is accepted, and may be rounded to there.
 - A green without a reference is an error even if it has no zones. The error gives its `green` line.
 - A zone whose two bearings are the same, or are `360 to 0`, is refused, since it could mean one
   direction or all of them. So is one that gives its farther distance first.
@@ -67,4 +64,5 @@
 - Files are checked, and free positions found, by the surveyed figures alone. So rounding never
   rescues a steep or resting hole, and two positions may round to the same figures on days running.
 - A distance below 0.5 rounds to 0, which is the center marker. Its angle is still printed.
-- A rounded card's Reference is the plain card's, so `350.50` is printed as 350.5°, and `360` as 360°.
+- On any card, Reference keeps its value but not its spelling, so `045` is printed as 45°, `350.50` as
+  350.5°, and `360` as 360°.
