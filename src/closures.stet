@@ -25,6 +25,7 @@ pub fn runs_of(header: Header) -> List<Days> {
   in_order = header.closures.map(closure => closure.days).sorted_by(days => days.first)
   var runs = List<Days>()
   for at, days in in_order {
+    // The runs so far stay apart. Only the last can reach this closure, since none begins later.
     invariant are_apart(runs)
     invariant every run in runs {
       every later in in_order[at..] { run.first <= later.first }
@@ -35,6 +36,7 @@ pub fn runs_of(header: Header) -> List<Days> {
     if edit runs.last() is some(run) and days.first <= run.last + 1 {
       run.last = max(run.last, days.last)
     } else if days.first <= days.last {
+      // A file can't give an empty range, but the type allows one.
       runs.push(days)
     }
   }

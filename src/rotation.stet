@@ -77,11 +77,12 @@ pub fn greens_with_pins(checked: Course, date: Date) -> List<Int> {
       .map(green => green.written.number)
 
   day = date.day_number()
-  checked.greens.filter_map(green => if green.pin_by_day.has(day) {
-    green.written.number
-  } else {
-    none
-  })
+  var numbers = List<Int>()
+  for green in checked.greens {
+    if green.pin_by_day.has(day) { numbers.push(green.written.number) }
+  }
+
+  numbers
 }
 
 fn pin_on(header: Header, green: Green, day: DayNumber) -> Pin {
