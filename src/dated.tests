@@ -1,6 +1,6 @@
 // Worked examples of closed days, resting patches and pins, run through the whole command.
-import server/scenarios { CommandResult, run_command }
-import ./main
+import server/scenarios { CommandResult }
+import ./helpers { expect_result, refused }
 
 const column_names = "Green  Position  Distance  Angle  Reference  Compass"
 
@@ -15,16 +15,6 @@ fn open_card(day: Str, rows: [Text], notes: Str = "") -> Text {
 
 fn printed(title: Str, cards: [Text]) -> CommandResult {
   CommandResult { stdout: cards.map(card => "{title}{card}").join("- ".repeat(35) + "-\n\n") }
-}
-
-fn refused(error: Str) -> CommandResult {
-  CommandResult { exit_code: 1, stderr: "pins: course.txt: {error}\n" }
-}
-
-fn expect_result(file: Str, command: Str, expected: CommandResult) {
-  scenarios.run(main.main, autostart: false, files: [("course.txt", file.bytes)], () => {
-    expect run_command(command) == expected
-  })
 }
 
 test "closed days get a card, even with a pin, and the rotation waits" with scenarios {

@@ -1,7 +1,7 @@
 // Compares the whole command with a model of the dated lines that goes one day at a time, and calls
 // none of its code. Days count from 10 April, and directions are steps of 30 degrees.
 import server/scenarios { run_command }
-import ./main
+import ./helpers { with_course }
 
 const day_count = 18
 
@@ -168,7 +168,7 @@ fn expect_agreement(model: ModelCourse) {
   if model.greens.is_empty() { return }
   file = model.written()
   text = file.lines.join("\n")
-  scenarios.run(main.main, autostart: false, files: [("course.txt", text.bytes)], () => {
+  with_course(text, () => {
     ran = run_command("print course.txt {date(0)} --days {day_count}")
     errors = ran.stderr.lines()
     expect errors.size == file.errors.size

@@ -1,4 +1,4 @@
-fn on(text: Str) -> Date { Date.parse(text) else panic("that's a date") }
+import ./helpers { on }
 
 fn listed(firsts: Str, days: DayCount) -> Text {
   requested(firsts.words().map(on), days, on("2027-04-01")).map(date => "{date}").join(" ")

@@ -1,7 +1,7 @@
 // Compares all that the command prints with a second model, which also calls none of its code. This
 // one counts in hundredths, and puts each hole on a corner of a zone or a hundredth away from it.
 import server/scenarios { run_command }
-import ./main
+import ./helpers { with_course }
 
 const turn = 36_000
 
@@ -159,7 +159,7 @@ fn expect_agreement(greens: [FineGreen], day: Day) {
   }
 
   text = expected.lines.join("\n")
-  scenarios.run(main.main, autostart: false, files: [("course.txt", text.bytes)], () => {
+  with_course(text, () => {
     command = "print course.txt 2027-02-{(day + 1).zero_pad(2)}"
     ran = run_command(command)
     rounded = run_command("{command} --round")

@@ -1,16 +1,6 @@
 // Worked examples of slips that would change what a file means, run through the whole command.
-import server/scenarios { CommandResult, run_command }
-import ./main
-
-fn expect_result(file: Str, command: Str, expected: CommandResult) {
-  scenarios.run(main.main, autostart: false, files: [("course.txt", file.bytes)], () => {
-    expect run_command(command) == expected
-  })
-}
-
-fn refused(error: Str) -> CommandResult {
-  CommandResult { exit_code: 1, stderr: "pins: course.txt: {error}\n" }
-}
+import server/scenarios { CommandResult }
+import ./helpers { expect_result, refused }
 
 test "a slope across north with its bearings swapped is refused" with scenarios {
   file = """

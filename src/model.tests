@@ -2,7 +2,7 @@
 // Directions are steps of 30 degrees and distances are small, so that holes often land on an edge.
 import server/scenarios { run_command }
 import ./course
-import ./main
+import ./helpers { with_course }
 import ./plan
 
 type Step = Int where 0 <= it <= 12
@@ -77,7 +77,7 @@ test "the cards and the errors agree with the model" (greens: FewGreens, day: Da
   }
 
   text = lines.join("\n")
-  scenarios.run(main.main, autostart: false, files: [("course.txt", text.bytes)], () => {
+  with_course(text, () => {
     ran = run_command("print course.txt 2027-04-{(day + 1).zero_pad(2)}")
     expect ran.stderr.lines().map(line => Text(line.cut_text(": the hole at").0)) == errors
     if errors.is_empty() {

@@ -1,12 +1,6 @@
 // Worked examples of what a card says about single greens, run through the whole command.
-import server/scenarios { CommandResult, run_command }
-import ./main
-
-fn expect_cards(file: Str, command: Str, cards: Str) {
-  scenarios.run(main.main, autostart: false, files: [("course.txt", file.bytes)], () => {
-    expect run_command(command) == CommandResult { stdout: cards }
-  })
-}
+import server/scenarios
+import ./helpers { expect_cards }
 
 test "a card says when the rotation reaches the spot of yesterday's pin" with scenarios {
   file = """

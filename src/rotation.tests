@@ -1,4 +1,5 @@
 import ./dates
+import ./helpers { on }
 import ./plan
 
 const two_greens = """
@@ -14,8 +15,6 @@ const two_greens = """
     hole 4 angle 20
     hole 5 angle 0
   """
-
-fn on(date: Str) -> Date { Date.parse(date) else panic("that's a date") }
 
 fn pins(date: Str) -> List<Pin> {
   pins_on(course.check(plan.parse(two_greens)), on(date)) else panic("it's never closed")

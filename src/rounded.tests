@@ -1,17 +1,7 @@
 // Worked examples of `--round`, run through the whole command.
 import time
 import server/scenarios { CommandResult, run_command }
-import ./main
-
-fn with_course(file: Str, scene: fn()) {
-  scenarios.run(main.main, autostart: false, files: [("course.txt", file.bytes)], scene)
-}
-
-fn expect_cards(file: Str, command: Str, cards: Str) {
-  with_course(file, () => {
-    expect run_command(command) == CommandResult { stdout: cards }
-  })
-}
+import ./helpers { expect_cards, with_course }
 
 const surveyed = """
   course Heron Point

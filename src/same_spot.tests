@@ -2,7 +2,7 @@
 // against its own table and the last one. Files are drawn from a few places that are easily
 // confused.
 import server/scenarios { run_command }
-import ./main
+import ./helpers { with_course }
 
 const day_count = 10
 const distances: [Str; 4] = ["0", "0.4", "5.6", "6.4"]
@@ -66,7 +66,7 @@ test "a card says that a hole is in the same spot exactly when it is" (
   closed = closures.map(span => "closed {span.text()}\n").join("")
   text = "start {date(0)}\nunits feet\n{closed}{greens[0].text(9)}{greens[1].text(2)}"
   command = if is_rounded { "print --round course.txt" } else { "print course.txt" }
-  scenarios.run(main.main, autostart: false, files: [("course.txt", text.bytes)], () => {
+  with_course(text, () => {
     ran = run_command("{command} {date(0)} --days {day_count}")
     cards = ran.stdout.split_text("- ".repeat(35) + "-\n\n")
     expect cards.size == day_count
