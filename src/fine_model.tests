@@ -1,5 +1,5 @@
-// Compares all that the command prints with a second model, which also calls none of its code. This
-// one counts in hundredths, and puts each hole on a corner of a zone or a hundredth away from it.
+// Compares all that the command prints with a model that calls none of its code. The model counts
+// in hundredths, and puts each hole on a corner of a zone or a hundredth away from it.
 import server/scenarios { run_command }
 import ./helpers { with_course }
 

@@ -12,7 +12,10 @@ awk 'BEGIN {
     print "avoid 1 to 1 bearing 0 to 360 on 2027-01-01 to 9999-12-31"
     for (year = 2010 + 20 * green; year < 9999; year += 360) {
       print "pin 40 angle 0 on " year "-06-12"
-      print "avoid 2 to 20 bearing 300 to 60 on " year "-05-01 to " year + 400 - (year > 9500) * 400 "-07-01"
+      # A patch rests for 400 years, so that it overlaps the next one on its green. No date may be
+      # past the year 9999, so those that begin near it end in the same year.
+      last_year = year > 9500 ? year : year + 400
+      print "avoid 2 to 20 bearing 300 to 60 on " year "-05-01 to " last_year "-07-01"
     }
   }
 }' > dated.txt

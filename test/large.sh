@@ -30,8 +30,9 @@ test "$(grep -c "^Don't round" cards)" = 16000
 
 # A steep hole on the very last line is still found.
 echo 'hole 49.75 angle 220' >> large.txt
+last_line=$(grep -c '' large.txt)
 code=0
 "$PROGRAM" print large.txt 2027-01-01 > cards 2> errors || code=$?
 test "$code" = 1
 test ! -s cards
-grep -q 'line 83403: green 200: ' errors
+grep -q "line $last_line: green 200: " errors

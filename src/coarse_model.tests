@@ -1,5 +1,6 @@
 // Compares the whole command with a model that's written from the spec and calls none of its code.
 // Directions are steps of 30 degrees and distances are small, so that holes often land on an edge.
+// Hundredths are left to fine_model.tests, and dated lines to dated_model.tests.
 import server/scenarios { run_command }
 import ./course
 import ./helpers { with_course }
