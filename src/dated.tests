@@ -235,3 +235,18 @@ test "a pin before the start is refused" with scenarios {
   error = "line 9: green 2: this ends on 2026-06-12, before the rotation starts on 2027-04-01; is the year right?"
   expect_result(file, "check course.txt", refused(error))
 }
+
+test "a second pin for a date is refused, even at the same place" with scenarios {
+  file = """
+    start 2027-04-01
+    units yards
+    green 1
+      reference 0
+      hole 5 angle 10
+      pin 3 angle 0 on 2027-06-12
+      pin 3 angle 0 on 2027-06-12
+    """
+
+  error = "line 7: green 1: 2027-06-12 already has a pin, on line 6"
+  expect_result(file, "check course.txt", refused(error))
+}

@@ -1,5 +1,6 @@
 // These tests run the real main on a simulated machine.
 import server/scenarios { CommandResult, run_command, start_command, write_file }
+import ./helpers { expect_cards, expect_result, refused }
 
 const example: [u8] = embed "../examples/heron-point.txt"
 
@@ -146,8 +147,8 @@ test "one bad date stops every card" with scenarios {
     expect run_command("print heron.txt 9999-12-31 --days 2")
       == CommandResult { exit_code: 2, stderr: "pins: --days goes past the year 9999\n" }
 
-    refused = run_command("print heron.txt 2027-04-01 {each("2027-04-31", "--days 0")}")
-    expect refused.exit_code == 2 and refused.stdout == ""
+    ran = run_command("print heron.txt 2027-04-01 {each("2027-04-31", "--days 0")}")
+    expect ran.exit_code == 2 and ran.stdout == ""
   })
 }
 
@@ -166,9 +167,9 @@ test "with no date, the card is for today in the local time zone" with scenarios
 
 test "an unknown time zone isn't taken for UTC" with scenarios {
   with_tool(() => {
-    refused = run_command("TZ=Nowhere/Land print heron.txt")
-    expect refused.exit_code == 2 and refused.stdout == ""
-    expect refused.stderr.starts_with("pins: can't tell today's date: ")
+    ran = run_command("TZ=Nowhere/Land print heron.txt")
+    expect ran.exit_code == 2 and ran.stdout == ""
+    expect ran.stderr.starts_with("pins: can't tell today's date: ")
   })
 }
 
@@ -178,4 +179,152 @@ test "a reader that goes away ends the tool with 141" with scenarios {
     process.close_output()
     expect process.wait_for_exit(1m) == 141
   })
+}
+
+test "check's summary counts neither pins nor patches" with scenarios {
+  file = """
+    start 2027-04-01
+    units yards
+    closed 2027-04-05
+    green 1
+      reference 350
+      steep 6 to 12 bearing 340 to 20
+      hole 5.99 angle 10
+      hole 8 angle 30.01
+      avoid 0 to 6 bearing 330 to 20 on 2027-05-01
+      pin 3 angle 0 on 2027-06-12
+    """
+
+  summary = "1 green, 2 positions and 1 steep zone. No hole is on steep ground.\n"
+  expect_result(file, "check course.txt", CommandResult { stdout: summary })
+}
+
+test "a green doesn't borrow the reference of the one before" with scenarios {
+  file = """
+    start 2027-04-01
+    units yards
+    green 1
+      reference 350
+      hole 5 angle 10
+    green 2
+      hole 5 angle 10
+    """
+
+  error = `line 6: green 2: no reference; add its compass bearing on a line like "reference 350"`
+  expect_result(file, "print course.txt 2027-04-01", refused(error))
+}
+
+test "a hole on the center marker is in a zone that reaches it, at any angle" with scenarios {
+  file = """
+    start 2027-04-01
+    units yards
+    green 3
+      reference 90
+      steep 0 to 3 bearing 200 to 260
+      hole 5 angle 10
+      hole 0 angle 0
+    """
+
+  error = "line 7: green 3: the hole at distance 0, compass bearing 90, is in or on the edge of the steep zone on line 5"
+  expect_result(file, "print course.txt 2027-04-01", refused(error))
+}
+
+test "a run of days can't go past the year 9999" with scenarios {
+  file = """
+    start 2027-04-01
+    units yards
+    green 1
+      reference 0
+      hole 5 angle 10
+    """
+
+  refusal = CommandResult { exit_code: 2, stderr: "pins: --days goes past the year 9999\n" }
+  expect_result(file, "print course.txt 9999-12-31 --days 2", refusal)
+}
+
+test "a card doesn't keep the file's spacing, or how its numbers are spelled" with scenarios {
+  lines = """
+    course Heron   Point #2
+    start 2027-04-01
+    units yards
+    green 01
+      hole .5 angle 5.  # by the marker
+      reference 045
+    green 2
+    \treference 350.50
+    \thole 4.500 angle 020
+
+    """
+
+  cards = """
+    Heron Point #2
+    Hole placements for Thursday 1 April 2027
+
+    Green  Position  Distance  Angle  Reference  Compass
+        1    1 of 1    0.5 yd     5°        45°      50°  NE
+        2    1 of 1    4.5 yd    20°     350.5°    10.5°  N
+
+    Distance is from the center marker. Angle is clockwise from the
+    green's reference. Compass is the bearing from the marker to the hole.
+
+
+    """
+
+  expect_cards(lines.replace("\n", "\r\n"), "print course.txt 2027-04-01", cards)
+}
+
+test "--days counts from each date, in the order that they're given" with scenarios {
+  file = """
+    start 2028-02-27
+    units meters
+    green 5
+      reference 180
+      hole 4 angle 0
+      hole 5 angle 90
+      hole 6 angle 180
+    """
+
+  cards = """
+    Hole placements for Tuesday 29 February 2028
+
+    Green  Position  Distance  Angle  Reference  Compass
+        5    3 of 3       6 m   180°       180°       0°  N
+
+    Distance is from the center marker. Angle is clockwise from the
+    green's reference. Compass is the bearing from the marker to the hole.
+
+    - - - - - - - - - - - - - - - - - - - - - - - - - - - - - - - - - - - -
+
+    Hole placements for Wednesday 1 March 2028
+
+    Green  Position  Distance  Angle  Reference  Compass
+        5    1 of 3       4 m     0°       180°     180°  S
+
+    Distance is from the center marker. Angle is clockwise from the
+    green's reference. Compass is the bearing from the marker to the hole.
+
+    - - - - - - - - - - - - - - - - - - - - - - - - - - - - - - - - - - - -
+
+    Hole placements for Monday 28 February 2028
+
+    Green  Position  Distance  Angle  Reference  Compass
+        5    2 of 3       5 m    90°       180°     270°  W
+
+    Distance is from the center marker. Angle is clockwise from the
+    green's reference. Compass is the bearing from the marker to the hole.
+
+    - - - - - - - - - - - - - - - - - - - - - - - - - - - - - - - - - - - -
+
+    Hole placements for Tuesday 29 February 2028
+
+    Green  Position  Distance  Angle  Reference  Compass
+        5    3 of 3       6 m   180°       180°       0°  N
+
+    Distance is from the center marker. Angle is clockwise from the
+    green's reference. Compass is the bearing from the marker to the hole.
+
+
+    """
+
+  expect_cards(file, "print course.txt 2028-02-29 2028-02-28 --days 2", cards)
 }

@@ -313,3 +313,47 @@ test "print's help describes --round, and check doesn't take it" with scenarios 
       == CommandResult { exit_code: 2, stderr: "pins: unknown option --round (see --help)\n" }
   })
 }
+
+test "a hole is rounded to just outside a zone, or onto a center marker that's safe"
+    with scenarios {
+  file = """
+    start 2027-04-01
+    units yards
+    green 1
+      reference 0
+      steep 6.01 to 12 bearing 340 to 20
+      hole 5.5 angle 0
+    green 2
+      reference 0
+      steep 0 to 3 bearing 200 to 260
+      hole 0.4 angle 91
+    green 3
+      reference 0
+      hole 0.4 angle 91
+    green 4
+      reference 90
+      hole 1 angle 0
+      avoid 6 to 12 bearing 100 to 120 on 2027-04-01
+      pin 8 angle 31 on 2027-04-01
+    """
+
+  cards = """
+    Hole placements for Thursday 1 April 2027
+
+    Green  Position  Distance  Angle  Reference  Compass
+        1    1 of 1      6 yd     0°         0°       0°  N
+        2    1 of 1    0.4 yd    91°         0°      91°  E
+        3    1 of 1      0 yd    90°         0°      90°  E
+        4     fixed      8 yd    31°        90°     121°  SE
+
+    Distance is from the center marker. Angle is clockwise from the
+    green's reference. Compass is the bearing from the marker to the hole.
+    Figures are rounded for pacing.
+    Don't round green 2: its hole would be on steep or resting ground.
+    Don't round green 4: its hole would be on steep or resting ground.
+
+
+    """
+
+  expect_cards(file, "print course.txt 2027-04-01 --round", cards)
+}
