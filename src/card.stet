@@ -5,7 +5,7 @@ import zone
 import ./course { Course }
 import ./ground { Bearing, short }
 import ./pacing { Figures }
-import ./rotation { Pin }
+import ./rotation { Placement }
 import ./rules
 import ./statement { Unit }
 import ./wear
@@ -27,19 +27,19 @@ pub fn render(checked: Course, date: Date, figures: Figures) -> Text {
   claim unicode.format_table.calls.size
     == if rules.is_closed(checked.header, date.day_number()) { 0 } else { 1 }
 
-  // Below the column names, the table has a row for each of the day's pins, and no others.
+  // Below the column names, the table has a row for each of the day's placements, and no others.
   claim before unicode.format_table(rows, _) {
-    last pacing.pins_shown(checked, date, figures) returned some(pins)
-      and rows.size == pins.size + 1
-      and every at, pin in pins { rows[at + 1] == row(pin, checked.header.unit) }
+    last pacing.placements_shown(checked, date, figures) returned some(placements)
+      and rows.size == placements.size + 1
+      and every at, placement in placements { rows[at + 1] == row(placement, checked.header.unit) }
   }
 
-  // This card's own pins are compared with the last open day's, in the same figures.
+  // This card's own placements are compared with the last open day's, in the same figures.
   claim wear.unmoved_greens.calls.size == unicode.format_table.calls.size
   claim before wear.unmoved_greens(compared, on, with_figures, today) {
     (compared, on, with_figures) == (checked, date, figures)
-      and last pacing.pins_shown(checked, date, figures) returned some(pins)
-      and today == pins
+      and last pacing.placements_shown(checked, date, figures) returned some(placements)
+      and today == placements
   }
 
   // Just a closed day's card looks for unused pins, and they're that day's.
@@ -49,18 +49,18 @@ pub fn render(checked: Course, date: Date, figures: Figures) -> Text {
   var card = ""
   if checked.header.name is some(name) { card.add("{name}\n") }
   day = zone.format("%A %-d %B %Y", date.start_of_day())
-  placed = pacing.pins_shown(checked, date, figures)
+  placements = pacing.placements_shown(checked, date, figures)
     else return "{card}Closed on {day}\n{unused_pin_notes(checked, date)}"
   card.add("Hole placements for {day}\n\n")
 
   var rows: List<List<Text>> = [column_names]
-  for pin in placed { rows.push(row(pin, checked.header.unit)) }
+  for placement in placements { rows.push(row(placement, checked.header.unit)) }
 
   // The compass point, in a last column with no name, is the only one that's aligned left.
   card.add(unicode.format_table(rows, List.filled(column_names.size, unicode.Align.right)))
   card.add("\n{legend}\n")
-  if figures is :rounded { card.add(rounding_notes(placed)) }
-  for green in wear.unmoved_greens(checked, date, figures, placed) {
+  if figures is :rounded { card.add(rounding_notes(placements)) }
+  for green in wear.unmoved_greens(checked, date, figures, placements) {
     card.add("Green {green}'s hole is in the same spot as on the last open day.\n")
   }
 
@@ -78,26 +78,28 @@ fn unused_pin_notes(checked: Course, date: Date) -> Text {
 }
 
 // Names each green that wasn't rounded, or the crew would round it themselves, over the edge.
-fn rounding_notes(pins: [Pin]) -> Text {
+fn rounding_notes(placements: [Placement]) -> Text {
   var notes = "Figures are rounded for pacing.\n"
-  for pin in pins {
-    if not pacing.is_round(pin) {
-      notes.add("Don't round green {pin.green}: its hole would be on steep or resting ground.\n")
+  for placement in placements {
+    if not pacing.is_round(placement) {
+      notes.add(
+        "Don't round green {placement.green}: its hole would be on steep or resting ground.\n"
+      )
     }
   }
 
   notes
 }
 
-fn row(pin: Pin, unit: Unit) -> List<Text> {
+fn row(placement: Placement, unit: Unit) -> List<Text> {
   [
-    "{pin.green}",
-    if pin.position is some(position) { "{position} of {pin.position_count}" } else { "fixed" },
-    "{short(pin.distance)} {unit.symbol}",
-    "{short(pin.angle)}°",
-    "{short(pin.reference)}°",
-    "{short(pin.bearing)}°",
-    compass_point(pin.bearing),
+    "{placement.green}",
+    placement.position.map(position => "{position} of {placement.position_count}") else "fixed",
+    "{short(placement.distance)} {unit.symbol}",
+    "{short(placement.angle)}°",
+    "{short(placement.reference)}°",
+    "{short(placement.bearing)}°",
+    compass_point(placement.bearing),
   ]
 }
 

@@ -3,7 +3,7 @@ import time { Date, DayNumber }
 import ./closures
 import ./dates { Days }
 import ./ground { Bearing, Degrees, compass_bearing, touches }
-import ./plan { Fixed, GreenPlan, Header, Hole, Mistake, Patch, Plan, Steep }
+import ./plan { Pin, GreenPlan, Header, Hole, Mistake, Patch, Plan, Steep }
 import ./rules { is_blocked, rests }
 import ./schedule { Stretch }
 
@@ -13,9 +13,9 @@ pub spec fn is_steep(hole: Hole, reference: Degrees, steep: Steep) -> Bool {
 }
 
 // The map has every pin's day, and nothing but pins.
-spec fn is_index_of(pin_by_day: Map<DayNumber, Hole>, pins: [Fixed]) -> Bool {
+spec fn is_index_of(pin_by_day: Map<DayNumber, Hole>, pins: [Pin]) -> Bool {
   (every pin in pins { pin_by_day.has(pin.day) })
-    and every day, hole in pin_by_day { pins.has(Fixed { hole, day }) }
+    and every day, hole in pin_by_day { pins.has(Pin { hole, day }) }
 }
 
 pub type Green {
@@ -61,7 +61,7 @@ spec fn is_sound(green: GreenPlan) -> Bool {
 }
 
 // The pin is on steep ground, or in a patch that's resting on its day.
-pub spec fn is_misplaced(green: GreenPlan, pin: Fixed) -> Bool {
+pub spec fn is_misplaced(green: GreenPlan, pin: Pin) -> Bool {
   green.reference is some(reference)
     and ((any steep in green.zones { is_steep(pin.hole, reference, steep) })
       or any patch in green.patches { rests(patch, green, pin.hole, pin.day) })
@@ -152,7 +152,7 @@ spec fn are_dates_reported(header: Header, green: GreenPlan, faults: [Fault]) ->
 }
 
 // The fault names the pin, its true compass bearing, and a zone or a resting patch that it's in.
-spec fn is_about_misplaced(fault: Fault, green: GreenPlan, pin: Fixed) -> Bool {
+spec fn is_about_misplaced(fault: Fault, green: GreenPlan, pin: Pin) -> Bool {
   reference = green.reference else return false
   direction = (reference.units + pin.hole.angle.units) % 36_000
   fault.green == green.number and fault.line == pin.hole.line and match fault.problem {
@@ -238,7 +238,7 @@ pub fn check(plan: Plan) -> Course fails Rejected {
   Course { header: plan.header, greens, closed: closures.runs_of(plan.header) }
 }
 
-fn index_of(pins: [Fixed]) -> Map<DayNumber, Hole> {
+fn index_of(pins: [Pin]) -> Map<DayNumber, Hole> {
   claim is_index_of(result, pins)
 
   Map.of(pins, pin => (pin.day, pin.hole))
@@ -326,7 +326,7 @@ fn repeated_pins(green: GreenPlan) -> List<Fault> {
 }
 
 // Returns a fault if the pin is on steep ground, or else in a patch that's resting on its day.
-fn misplaced(green: GreenPlan, pin: Fixed) -> Fault? {
+fn misplaced(green: GreenPlan, pin: Pin) -> Fault? {
   claim (result is not none) == is_misplaced(green, pin)
   claim if result is some(fault) { is_about_misplaced(fault, green, pin) }
 

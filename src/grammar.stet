@@ -3,7 +3,7 @@
 import time { Date, DayNumber }
 import ./dates { Days }
 import ./ground { Degrees, Distance, Number, Zone }
-import ./plan { Closure, Fixed, GreenPlan, Hole, Patch, Steep }
+import ./plan { Closure, Pin, GreenPlan, Hole, Patch, Steep }
 import ./statement { Unit }
 
 // The words of a line, without its comment.
@@ -227,13 +227,13 @@ pub spec fn patches_between(lines: [Str], after: Int, end: Int) -> [Patch] {
   earlier + [Patch { line: end, zone, days }]
 }
 
-pub spec fn pins_between(lines: [Str], after: Int, end: Int) -> [Fixed] {
+pub spec fn pins_between(lines: [Str], after: Int, end: Int) -> [Pin] {
   decreases end
 
   if not (0 <= after < end <= lines.size and end <= Int.max_value()) { return [] }
   earlier = pins_between(lines, after, end - 1)
   (distance, angle, day) = pin_on(lines[end - 1]) else return earlier
-  earlier + [Fixed { hole: Hole { line: end, distance, angle }, day }]
+  earlier + [Pin { hole: Hole { line: end, distance, angle }, day }]
 }
 
 pub spec fn references_between(lines: [Str], after: Int, end: Int) -> [Degrees] {

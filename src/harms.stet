@@ -7,8 +7,8 @@ import ./ground { Distance, Zone, touches }
 import ./pacing { Figures }
 import ./plan { GreenPlan, Hole, Patch, Steep }
 
-// No pin, rounded or not, is in or on a zone that's written anywhere under its green.
-pub proof fn no_pin_is_on_steep_ground(
+// No placement, rounded or not, is in or on a zone that's written anywhere under its green.
+pub proof fn no_placement_is_on_steep_ground(
   text: Str,
   date: Date,
   figures: Figures,
@@ -23,10 +23,10 @@ pub proof fn no_pin_is_on_steep_ground(
       and plan.parse(text) returns written
       and course.check(written) returns checked
       and date.day_number() >= checked.header.start.day_number()
-      and pacing.pins_shown(checked, date, figures) returns some(pins) {
-    every pin in pins {
-      if green_on(lines[green_at]) == pin.green {
-        not touches(zone, pin.distance, pin.bearing.units)
+      and pacing.placements_shown(checked, date, figures) returns some(placements) {
+    every placement in placements {
+      if green_on(lines[green_at]) == placement.green {
+        not touches(zone, placement.distance, placement.bearing.units)
       }
     }
   }
@@ -37,8 +37,8 @@ pub proof fn no_pin_is_on_steep_ground(
   }
 }
 
-// No pin is in or on a patch that's written under its green, on a day when that's resting.
-pub proof fn no_pin_is_in_a_resting_patch(
+// No placement is in or on a patch that's written under its green, on a day when that's resting.
+pub proof fn no_placement_is_in_a_resting_patch(
   text: Str,
   date: Date,
   figures: Figures,
@@ -54,10 +54,10 @@ pub proof fn no_pin_is_in_a_resting_patch(
       and plan.parse(text) returns written
       and course.check(written) returns checked
       and date.day_number() >= checked.header.start.day_number()
-      and pacing.pins_shown(checked, date, figures) returns some(pins) {
-    every pin in pins {
-      if green_on(lines[green_at]) == pin.green {
-        not touches(zone, pin.distance, pin.bearing.units)
+      and pacing.placements_shown(checked, date, figures) returns some(placements) {
+    every placement in placements {
+      if green_on(lines[green_at]) == placement.green {
+        not touches(zone, placement.distance, placement.bearing.units)
       }
     }
   }

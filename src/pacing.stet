@@ -3,72 +3,87 @@ import time { Date, DayNumber }
 import ./course { Course }
 import ./ground { Degrees, Distance, compass_bearing }
 import ./plan { GreenPlan }
-import ./rotation { Pin, is_safe }
+import ./rotation { Placement, is_safe }
 import ./rules
 
 // Which figures a card has.
 pub type Figures = surveyed | rounded
 
-// The pin is shown rounded if that was asked for and is safe, and otherwise as it was surveyed.
-spec fn is_shown_as(pin: Pin, shown: Pin, figures: Figures, green: GreenPlan, day: Int) -> Bool {
+// The placement is shown rounded if that was asked for and is safe, and otherwise as it was
+// surveyed.
+spec fn is_shown_as(
+  placement: Placement,
+  shown: Placement,
+  figures: Figures,
+  green: GreenPlan,
+  day: Int,
+) -> Bool {
   shown
-    == if figures is :rounded and is_safe(rounded(pin), green, day) { rounded(pin) } else { pin }
+    == if figures is :rounded and is_safe(rounded(placement), green, day) {
+      rounded(placement)
+    } else {
+      placement
+    }
 }
 
-// Returns the day's pins as a card shows them, or none if the course is closed.
-pub fn pins_shown(checked: Course, date: Date, figures: Figures) -> List<Pin>? {
+// Returns the day's placements as a card shows them, or none if the course is closed.
+pub fn placements_shown(checked: Course, date: Date, figures: Figures) -> List<Placement>? {
   require date.day_number() >= checked.header.start.day_number()
   claim (result is none) == rules.is_closed(checked.header, date.day_number())
   claim if result is some(shown) {
-    rotation.pins_on(checked, date) is some(surveyed)
+    rotation.placements_on(checked, date) is some(surveyed)
       and shown.size == surveyed.size
-      and every at, pin in surveyed {
-        is_shown_as(pin, shown[at], figures, checked.greens[at].written, date.day_number())
+      and every at, placement in surveyed {
+        is_shown_as(placement, shown[at], figures, checked.greens[at].written, date.day_number())
       }
   }
 
   claim if result is some(shown) {
-    shown.size == checked.greens.size and every at, pin in shown {
-      pin.green == checked.greens[at].written.number
-        and is_safe(pin, checked.greens[at].written, date.day_number())
+    shown.size == checked.greens.size and every at, placement in shown {
+      placement.green == checked.greens[at].written.number
+        and is_safe(placement, checked.greens[at].written, date.day_number())
     }
   }
 
-  var pins = try rotation.pins_on(checked, date)
+  var placements = try rotation.placements_on(checked, date)
   if figures is :rounded {
-    for at in 0..pins.size {
-      pins[at] = rounded_if_safe(pins[at], checked.greens[at].written, date.day_number())
+    for at in 0..placements.size {
+      placements[at] =
+        rounded_if_safe(placements[at], checked.greens[at].written, date.day_number())
     }
   }
 
-  pins
+  placements
 }
 
-// On a rounded card, this is false for just the pins that couldn't be rounded.
-pub fn is_round(pin: Pin) -> Bool { pin.distance % 1 == 0 and pin.angle % 5 == 0 }
+// On a rounded card, this is false for just the placements that couldn't be rounded.
+pub fn is_round(placement: Placement) -> Bool {
+  placement.distance % 1 == 0 and placement.angle % 5 == 0
+}
 
-// Only the surveyed place was checked, and rounding can carry it over an edge. The pin then stays
-// where it is.
-fn rounded_if_safe(pin: Pin, green: GreenPlan, day: DayNumber) -> Pin {
-  claim is_shown_as(pin, result, :rounded, green, day)
+// Only the surveyed place was checked, and rounding can carry it over an edge. The placement then
+// stays where it is.
+fn rounded_if_safe(placement: Placement, green: GreenPlan, day: DayNumber) -> Placement {
+  claim is_shown_as(placement, result, :rounded, green, day)
 
-  paced = rounded(pin)
+  paced = rounded(placement)
   (distance, bearing) = (paced.distance, paced.bearing)
   is_steep = green.zones.any(steep => steep.zone.covers(distance, bearing))
   is_resting =
     green.patches.any(patch => patch.days.has(day) and patch.zone.covers(distance, bearing))
-  if is_steep or is_resting { pin } else { paced }
+  if is_steep or is_resting { placement } else { paced }
 }
 
-fn rounded(pin: Pin) -> Pin {
-  claim result.distance.units % 100 == 0 and -50 < result.distance.units - pin.distance.units <= 50
+fn rounded(placement: Placement) -> Placement {
+  claim result.distance.units % 100 == 0
+    and -50 < result.distance.units - placement.distance.units <= 50
   claim result.angle.units % 500 == 0 and result.angle < 360 and any turns in 0..=1 {
-    -250 < result.angle.units + turns * 36_000 - pin.angle.units <= 250
+    -250 < result.angle.units + turns * 36_000 - placement.angle.units <= 250
   }
 
-  angle = nearest_five_degrees(pin.angle)
-  bearing = compass_bearing(pin.reference, angle)
-  Pin { ..pin, distance: nearest_whole(pin.distance), angle, bearing }
+  angle = nearest_five_degrees(placement.angle)
+  bearing = compass_bearing(placement.reference, angle)
+  Placement { ..placement, distance: nearest_whole(placement.distance), angle, bearing }
 }
 
 // A half goes up. It isn't added first, since that would overflow for the largest distances.
@@ -85,18 +100,18 @@ fn nearest_five_degrees(angle: Degrees) -> Degrees {
 
 pub proof fn changes_nothing_unless_asked(checked: Course, date: Date) {
   require date.day_number() >= checked.header.start.day_number()
-  claim pins_shown(checked, date, :surveyed) == rotation.pins_on(checked, date)
+  claim placements_shown(checked, date, :surveyed) == rotation.placements_on(checked, date)
 }
 
 pub proof fn keeps_every_position(checked: Course, date: Date) {
   require date.day_number() >= checked.header.start.day_number()
-  claim if pins_shown(checked, date, :surveyed) is some(plain) {
-    pins_shown(checked, date, :rounded) is some(paced)
+  claim if placements_shown(checked, date, :surveyed) is some(plain) {
+    placements_shown(checked, date, :rounded) is some(paced)
       and paced.size == plain.size
-      and every at, pin in paced {
-        pin.green == plain[at].green
-          and pin.position == plain[at].position
-          and pin.position_count == plain[at].position_count
+      and every at, placement in paced {
+        placement.green == plain[at].green
+          and placement.position == plain[at].position
+          and placement.position_count == plain[at].position_count
       }
   }
 }
@@ -104,10 +119,10 @@ pub proof fn keeps_every_position(checked: Course, date: Date) {
 // On any card, a row has its own green's reference, and its bearing is that plus its angle.
 pub proof fn every_row_adds_up(checked: Course, date: Date, figures: Figures) {
   require date.day_number() >= checked.header.start.day_number()
-  claim if pins_shown(checked, date, figures) is some(pins) {
-    every at, pin in pins {
-      checked.greens[at].written.reference == pin.reference
-        and pin.bearing.units == (pin.reference.units + pin.angle.units) % 36_000
+  claim if placements_shown(checked, date, figures) is some(placements) {
+    every at, placement in placements {
+      checked.greens[at].written.reference == placement.reference
+        and placement.bearing.units == (placement.reference.units + placement.angle.units) % 36_000
     }
   }
 }
@@ -115,8 +130,8 @@ pub proof fn every_row_adds_up(checked: Course, date: Date, figures: Figures) {
 // A rounded card's row has round figures just when they're safe.
 pub proof fn is_round_unless_that_is_unsafe(checked: Course, date: Date, at: Size) {
   require date.day_number() >= checked.header.start.day_number() and at < checked.greens.size
-  claim if rotation.pins_on(checked, date) is some(plain)
-      and pins_shown(checked, date, :rounded) is some(paced) {
+  claim if rotation.placements_on(checked, date) is some(plain)
+      and placements_shown(checked, date, :rounded) is some(paced) {
     is_round(paced[at])
       == is_safe(rounded(plain[at]), checked.greens[at].written, date.day_number())
   }
@@ -136,9 +151,9 @@ pub proof fn a_line_changes_no_earlier_rounding(a: Course, b: Course, date: Date
   require rules.is_kept_through(a.header, green_a, b.header, green_b, day)
   require rules.is_kept_through(b.header, green_b, a.header, green_a, day)
 
-  claim if pins_shown(a, date, :rounded) is some(pins_a)
-      and pins_shown(b, date, :rounded) is some(pins_b) {
-    pins_a[at] == pins_b[at]
+  claim if placements_shown(a, date, :rounded) is some(placements_a)
+      and placements_shown(b, date, :rounded) is some(placements_b) {
+    placements_a[at] == placements_b[at]
   }
 
   rotation.a_line_changes_no_earlier_card(a, b, date, at)

@@ -20,8 +20,9 @@ test "an angle goes to the nearest five degrees, and 360 comes round to 0" {
 fn shown(lines: Str, day: Int = 1) -> Text {
   checked =
     course.check(plan.parse("start 2027-04-01\nunits yards\ngreen 1\nreference 350\n{lines}"))
-  pins = pins_shown(checked, Date { year: 2027, month: 4, day }, :rounded) else panic("it's open")
-  "{short(pins[0].distance)} {short(pins[0].angle)} {short(pins[0].bearing)}"
+  rows =
+    placements_shown(checked, Date { year: 2027, month: 4, day }, :rounded) else panic("it's open")
+  "{short(rows[0].distance)} {short(rows[0].angle)} {short(rows[0].bearing)}"
 }
 
 test "a hole that would be rounded onto any edge of a steep zone keeps both of its figures" {
@@ -51,7 +52,7 @@ test "a patch stops the rounding on just the days that it's resting" {
   expect shown(lines, each(2, 3)) == "5.6 91 81"
 }
 
-test "a fixed hole isn't rounded into a zone or a patch either" {
+test "a pin isn't rounded into a zone or a patch either" {
   lines = "hole 1 angle 0\npin 5.6 angle 91 on 2027-04-01"
   ground = each("steep 6 to 7 bearing 0 to 360", "avoid 6 to 7 bearing 0 to 360 on 2027-04-01")
   expect shown(lines) == "6 90 80"

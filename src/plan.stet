@@ -13,8 +13,8 @@ pub data Steep { line: Int, zone: Zone }
 // Ground that's rested on these days.
 pub data Patch { line: Int, zone: Zone, days: Days }
 
-// A hole that a `pin` line fixes for one day.
-pub data Fixed { hole: Hole, day: DayNumber }
+// What a `pin` line says: the green's hole for one day, in place of the rotation's.
+pub data Pin { hole: Hole, day: DayNumber }
 
 pub data GreenPlan {
   number: Int,
@@ -23,7 +23,7 @@ pub data GreenPlan {
   zones: List<Steep> = [],
   holes: List<Hole> = [],
   patches: List<Patch> = [],
-  pins: List<Fixed> = [],
+  pins: List<Pin> = [],
 }
 
 pub data Closure { line: Int, days: Days }
@@ -203,7 +203,7 @@ fn GreenPlan.add(edit self, line: Int, detail: Detail) {
     :steep(zone) => @zones.push(Steep { line, zone })
     :hole(distance, angle) => @holes.push(Hole { line, distance, angle })
     :avoid(zone, days) => @patches.push(Patch { line, zone, days })
-    :pin(distance, angle, day) => @pins.push(Fixed { hole: Hole { line, distance, angle }, day })
+    :pin(distance, angle, day) => @pins.push(Pin { hole: Hole { line, distance, angle }, day })
   }
 }
 

@@ -7,9 +7,9 @@ import ./plan { GreenPlan, Header, Hole }
 import ./rules { last_used }
 import ./schedule
 
-// One row of a card. `position` counts from 1, among the green's `position_count` holes. It's
-// none for a hole that's fixed by a `pin` line.
-pub data Pin {
+// Where one green's hole goes on a day, which is one row of a card. `position` counts from 1, among
+// the green's `position_count` holes. It's none if the hole is a pin's.
+pub data Placement {
   green: Int,
   position: Int?,
   position_count: Int,
@@ -19,57 +19,58 @@ pub data Pin {
   bearing: Bearing,
 }
 
-// The pin is clear of the zone whether the crew finds it by the compass, or by its angle from the
-// reference.
-spec fn is_clear_of(pin: Pin, zone: Zone) -> Bool {
-  not touches(zone, pin.distance, pin.bearing.units)
-    and not touches(zone, pin.distance, pin.reference.units + pin.angle.units)
+// The placement is clear of the zone whether the crew finds it by the compass, or by its angle from
+// the reference.
+spec fn is_clear_of(placement: Placement, zone: Zone) -> Bool {
+  not touches(zone, placement.distance, placement.bearing.units)
+    and not touches(zone, placement.distance, placement.reference.units + placement.angle.units)
 }
 
-pub spec fn is_safe(pin: Pin, green: GreenPlan, day: Int) -> Bool {
-  (every steep in green.zones { is_clear_of(pin, steep.zone) }) and every patch in green.patches {
-    if rules.is_during(day, patch.days) { is_clear_of(pin, patch.zone) }
-  }
-}
-
-spec fn is_at(pin: Pin, hole: Hole) -> Bool {
-  pin.distance == hole.distance and pin.angle == hole.angle
-}
-
-// The pin is the green's fixed hole for the day, or else the one that the rotation's rules give.
-// It's measured from this green's reference.
-spec fn belongs_to(pin: Pin, header: Header, green: GreenPlan, day: Int) -> Bool {
-  pin.green == green.number
-    and green.reference == pin.reference
-    and pin.position_count == green.holes.size
-    and pin.bearing.units == (pin.reference.units + pin.angle.units) % 36_000
-    and if pin.position is some(position) {
-      not rules.has_pin(green, day)
-        and position == last_used(header, green, day) + 1
-        and 1 <= position <= green.holes.size
-        and is_at(pin, green.holes[position - 1])
-    } else {
-      any fixed in green.pins { fixed.day == day and is_at(pin, fixed.hole) }
+pub spec fn is_safe(placement: Placement, green: GreenPlan, day: Int) -> Bool {
+  (every steep in green.zones { is_clear_of(placement, steep.zone) })
+    and every patch in green.patches {
+      if rules.is_during(day, patch.days) { is_clear_of(placement, patch.zone) }
     }
 }
 
-// Returns a pin for each green, in the file's order, or none if the course is closed.
-pub fn pins_on(checked: Course, date: Date) -> List<Pin>? {
+spec fn is_at(placement: Placement, hole: Hole) -> Bool {
+  placement.distance == hole.distance and placement.angle == hole.angle
+}
+
+// The placement is at the green's pin for the day, or else at the position that the rotation's
+// rules give. It's measured from this green's reference.
+spec fn belongs_to(placement: Placement, header: Header, green: GreenPlan, day: Int) -> Bool {
+  placement.green == green.number
+    and green.reference == placement.reference
+    and placement.position_count == green.holes.size
+    and placement.bearing.units == (placement.reference.units + placement.angle.units) % 36_000
+    and if placement.position is some(position) {
+      not rules.has_pin(green, day)
+        and position == last_used(header, green, day) + 1
+        and 1 <= position <= green.holes.size
+        and is_at(placement, green.holes[position - 1])
+    } else {
+      any pin in green.pins { pin.day == day and is_at(placement, pin.hole) }
+    }
+}
+
+// Returns a placement for each green, in the file's order, or none if the course is closed.
+pub fn placements_on(checked: Course, date: Date) -> List<Placement>? {
   require date.day_number() >= checked.header.start.day_number()
   claim (result is none) == rules.is_closed(checked.header, date.day_number())
-  claim if result is some(pins) {
-    pins.size == checked.greens.size and every at, pin in pins {
-      belongs_to(pin, checked.header, checked.greens[at].written, date.day_number())
-        and is_safe(pin, checked.greens[at].written, date.day_number())
+  claim if result is some(placements) {
+    placements.size == checked.greens.size and every at, placement in placements {
+      belongs_to(placement, checked.header, checked.greens[at].written, date.day_number())
+        and is_safe(placement, checked.greens[at].written, date.day_number())
     }
   }
 
   day = date.day_number()
   if closures.run_on(checked.closed, day) is not none { return none }
-  checked.greens.map(green => pin_on(checked.header, green, day))
+  checked.greens.map(green => placement_on(checked.header, green, day))
 }
 
-// Returns the numbers of the greens that have a `pin` line for this date, in the file's order.
+// Returns the numbers of the greens that have a pin for this date, in the file's order.
 pub fn greens_with_pins(checked: Course, date: Date) -> List<Int> {
   claim result
     == checked.greens
@@ -85,7 +86,7 @@ pub fn greens_with_pins(checked: Course, date: Date) -> List<Int> {
   numbers
 }
 
-fn pin_on(header: Header, green: Green, day: DayNumber) -> Pin {
+fn placement_on(header: Header, green: Green, day: DayNumber) -> Placement {
   proved require day >= header.start.day_number() and not rules.is_closed(header, day)
   proved require schedule.are_right(green.stretches, header, green.written)
   proved require course.is_never_blocked(header, green.written)
@@ -99,8 +100,8 @@ fn pin_on(header: Header, green: Green, day: DayNumber) -> Pin {
   placed(green, green.written.holes[index], index + 1)
 }
 
-fn placed(green: Green, hole: Hole, position: Int?) -> Pin {
-  Pin {
+fn placed(green: Green, hole: Hole, position: Int?) -> Placement {
+  Placement {
     green: green.written.number,
     position,
     position_count: green.written.holes.size,
@@ -117,7 +118,9 @@ pub proof fn begins_at_the_first_position(checked: Course, at: Size) {
   require at < checked.greens.size
   require rules.is_free(checked.greens[at].written, 0, start.day_number())
 
-  claim if pins_on(checked, start) is some(pins) { pins[at].position is none | some(1) }
+  claim if placements_on(checked, start) is some(placements) {
+    placements[at].position is none | some(1)
+  }
 }
 
 // A green with no patches takes its positions in turn, on days running.
@@ -126,7 +129,8 @@ pub proof fn moves_on_every_day(checked: Course, today: Date, tomorrow: Date, at
   require tomorrow.day_number() == today.day_number() + 1
   require at < checked.greens.size and checked.greens[at].written.patches.is_empty()
 
-  claim if pins_on(checked, today) is some(before) and pins_on(checked, tomorrow) is some(after) {
+  claim if placements_on(checked, today) is some(before)
+      and placements_on(checked, tomorrow) is some(after) {
     if before[at].position is some(used) and after[at].position is some(next) {
       next == if used == before[at].position_count { 1 } else { used + 1 }
     }
@@ -153,7 +157,8 @@ pub proof fn never_repeats_a_position(
   require every day in first + 1..last { rules.is_closed(header, day) or rules.has_pin(green, day) }
   require one != other and rules.is_free(green, one, last) and rules.is_free(green, other, last)
 
-  claim if pins_on(checked, earlier) is some(before) and pins_on(checked, later) is some(after) {
+  claim if placements_on(checked, earlier) is some(before)
+      and placements_on(checked, later) is some(after) {
     before[at].position is none or after[at].position != before[at].position
   }
 
@@ -173,9 +178,10 @@ pub proof fn a_line_changes_no_earlier_card(a: Course, b: Course, date: Date, at
   require rules.is_kept_through(a.header, green_a, b.header, green_b, day)
   require rules.is_kept_through(b.header, green_b, a.header, green_a, day)
 
-  claim (pins_on(a, date) is none) == (pins_on(b, date) is none)
-  claim if pins_on(a, date) is some(pins_a) and pins_on(b, date) is some(pins_b) {
-    pins_a[at] == pins_b[at]
+  claim (placements_on(a, date) is none) == (placements_on(b, date) is none)
+  claim if placements_on(a, date) is some(placements_a)
+      and placements_on(b, date) is some(placements_b) {
+    placements_a[at] == placements_b[at]
   }
 
   rules.ignores_later_lines(a.header, green_a, b.header, green_b, day, day)

@@ -16,15 +16,15 @@ const two_greens = """
     hole 5 angle 0
   """
 
-fn pins(date: Str) -> List<Pin> {
-  pins_on(course.check(plan.parse(two_greens)), on(date)) else panic("it's never closed")
+fn placements(date: Str) -> List<Placement> {
+  placements_on(course.check(plan.parse(two_greens)), on(date)) else panic("it's never closed")
 }
 
-fn positions(date: Str) -> List<Int?> { pins(date).map(pin => pin.position) }
+fn positions(date: Str) -> List<Int?> { placements(date).map(placement => placement.position) }
 
 test "the start date has each green's first hole, by that green's reference" {
-  expect pins("2028-02-27") == [
-    Pin {
+  expect placements("2028-02-27") == [
+    Placement {
       green: 9,
       position: 1,
       position_count: 3,
@@ -33,7 +33,7 @@ test "the start date has each green's first hole, by that green's reference" {
       reference: 350,
       bearing: 10,
     },
-    Pin {
+    Placement {
       green: 4,
       position: 1,
       position_count: 2,
@@ -58,12 +58,12 @@ test "the rotation carries on into later years" {
 }
 
 // Returns the first green's positions for `count` days from `first`, with - for a closed day and
-// F for a fixed hole.
+// F for a pin.
 fn run_of(text: Str, first: Str, count: dates.DayCount) -> Text {
   checked = course.check(plan.parse(text))
   dates.requested([on(first)], count, checked.header.start)
     .map(date => {
-      rows = pins_on(checked, date) else return "-"
+      rows = placements_on(checked, date) else return "-"
       if rows[0].position is some(position) { "{position}" } else { "F" }
     })
     .join(" ")
@@ -95,7 +95,8 @@ test "a pin holds its own green's rotation, and a closure outranks it" {
   text = with_lines("pin 7 angle 0 on 2028-03-01\npin 7 angle 0 on 2028-02-27")
   expect run_of(text, "2028-02-27", 6) == "F 1 2 F 3 1"
   expect run_of("closed 2028-03-01\n{text}", "2028-02-27", 6) == "F 1 2 - 3 1"
-  expect pins_on(course.check(plan.parse(text)), on("2028-02-28"))?.map(pin => pin.position)
+  expect placements_on(course.check(plan.parse(text)), on("2028-02-28"))
+      ?.map(placement => placement.position)
     == [1, 2]
 }
 

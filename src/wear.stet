@@ -3,20 +3,25 @@ import time { Date, DayNumber }
 import ./closures
 import ./course { Course }
 import ./pacing { Figures }
-import ./rotation { Pin }
+import ./rotation { Placement }
 import ./rules
 
 // The two rows give the same distance and compass bearing, or are both on the center marker.
-spec fn are_one_spot(a: Pin, b: Pin) -> Bool {
+spec fn are_one_spot(a: Placement, b: Placement) -> Bool {
   (a.distance == b.distance and a.bearing == b.bearing) or (a.distance == 0 and b.distance == 0)
 }
 
 // Returns the numbers of the greens whose holes are where the last open day's card has them.
-// `today` is the pins that this date's card shows.
-pub fn unmoved_greens(checked: Course, date: Date, figures: Figures, today: [Pin]) -> List<Int> {
+// `today` is the placements that this date's card shows.
+pub fn unmoved_greens(
+  checked: Course,
+  date: Date,
+  figures: Figures,
+  today: [Placement],
+) -> List<Int> {
   proved require today.size == checked.greens.size
   claim if last_open_day(checked, date.day_number()) is some(day) {
-    pacing.pins_shown(checked, Date.from_day_number(day), figures) is some(earlier)
+    pacing.placements_shown(checked, Date.from_day_number(day), figures) is some(earlier)
       and result
         == range_list(0, today.size)
           .filter(at => are_one_spot(today[at], earlier[at]))
@@ -26,17 +31,18 @@ pub fn unmoved_greens(checked: Course, date: Date, figures: Figures, today: [Pin
   }
 
   day = last_open_day(checked, date.day_number()) else return []
-  earlier = pacing.pins_shown(checked, Date.from_day_number(day), figures)
-    else panic("an open day has pins")
+  earlier = pacing.placements_shown(checked, Date.from_day_number(day), figures)
+    else panic("an open day has placements")
 
   var unmoved = List<Int>()
-  for at, pin in today {
+  for at, placement in today {
     invariant unmoved
       == range_list(0, at).filter(k => are_one_spot(today[k], earlier[k])).map(k => today[k].green)
 
     was = earlier[at]
-    if pin.distance == was.distance and (pin.distance == 0 or pin.bearing == was.bearing) {
-      unmoved.push(pin.green)
+    if placement.distance == was.distance
+        and (placement.distance == 0 or placement.bearing == was.bearing) {
+      unmoved.push(placement.green)
     }
   }
 
