@@ -195,7 +195,7 @@ pub spec fn closures_through(lines: [Str], end: Int) -> [Closure] {
   earlier + [Closure { line: end, days }]
 }
 
-// The zones on the lines after line `after`, as far as line `end`.
+// The steep zones on the lines after line `after`, as far as line `end`.
 pub spec fn zones_between(lines: [Str], after: Int, end: Int) -> [Steep] {
   decreases end
 

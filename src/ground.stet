@@ -1,5 +1,5 @@
-// Places on a green, and the zones that are too steep for a hole. The numbers are exact decimals,
-// since a float could round a hole off a zone's edge.
+// Places and shapes on a green. The numbers are exact decimals, since a float could round a hole
+// off a zone's edge.
 
 pub type Number = Decimal(2)
 
@@ -14,6 +14,7 @@ pub type Bearing = Number where 0 <= it < 360
 
 // The ground from `near` to `far`, and from the bearing `first` clockwise to the bearing `last`.
 // It wraps past north if `last` is below `first`, and is a whole ring if they're 0 and 360.
+// It's only a shape: a `plan.Steep` says that one is steep, and a `plan.Patch` that one is resting.
 pub data Zone { near: Distance, far: Distance, first: Degrees, last: Degrees }
 
 // Returns how far the zone runs clockwise.
@@ -69,7 +70,7 @@ pub proof fn north_is_not_special(zone: Zone, distance: Distance, bearing: Beari
 }
 
 // All four edges belong to the zone.
-pub proof fn edges_are_steep(zone: Zone, distance: Distance) {
+pub proof fn edges_are_covered(zone: Zone, distance: Distance) {
   require zone.near <= distance <= zone.far
 
   claim zone.covers(distance, compass_bearing(zone.first, 0))

@@ -7,7 +7,7 @@ import ./ground { Distance, Zone, touches }
 import ./pacing { Figures }
 import ./plan { GreenPlan, Hole, Patch, Steep }
 
-// No placement, rounded or not, is in or on a zone that's written anywhere under its green.
+// No placement, rounded or not, is in or on a steep zone that's written anywhere under its green.
 pub proof fn no_placement_is_on_steep_ground(
   text: Str,
   date: Date,
