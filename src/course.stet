@@ -6,6 +6,7 @@ import ./ground { Bearing, Degrees, compass_bearing, touches }
 import ./plan { Pin, GreenPlan, Header, Hole, Mistake, Patch, Plan, Steep }
 import ./rules { is_blocked, rests }
 import ./schedule { Stretch }
+import ./terrain
 
 // The hole is in the zone or on its edge, on a green that has this reference.
 pub spec fn is_steep(hole: Hole, reference: Degrees, steep: Steep) -> Bool {
@@ -332,14 +333,11 @@ fn misplaced(green: GreenPlan, pin: Pin) -> Fault? {
 
   hole = pin.hole
   bearing = compass_bearing(try green.reference, hole.angle)
-  if green.zones.first_where(each_zone => each_zone.zone.covers(hole.distance, bearing))
-      is some(steep) {
+  if terrain.steep_zone_at(green.zones, hole.distance, bearing) is some(steep) {
     return Fault { green: green.number, line: hole.line, problem: :steep_pin(hole, bearing, steep) }
   }
 
-  patch = try green.patches.first_where(
-    each_patch => each_patch.days.has(pin.day) and each_patch.zone.covers(hole.distance, bearing)
-  )
+  patch = try terrain.resting_patch_at(green.patches, hole.distance, bearing, pin.day)
   Fault { green: green.number, line: hole.line, problem: :resting_pin(hole, bearing, patch) }
 }
 
@@ -424,8 +422,7 @@ fn faults_of(green: GreenPlan) -> List<Fault> {
     }
 
     bearing = compass_bearing(reference, hole.angle)
-    steep = green.zones.first_where(each_zone => each_zone.zone.covers(hole.distance, bearing))
-      else continue
+    steep = terrain.steep_zone_at(green.zones, hole.distance, bearing) else continue
     faults.push(Fault {
       green: green.number,
       line: hole.line,

@@ -5,6 +5,7 @@ import ./ground { Degrees, Distance, compass_bearing }
 import ./plan { GreenPlan }
 import ./rotation { Placement, is_safe }
 import ./rules
+import ./terrain
 
 // Which figures a card has.
 pub type Figures = surveyed | rounded
@@ -68,9 +69,8 @@ fn rounded_if_safe(placement: Placement, green: GreenPlan, day: DayNumber) -> Pl
 
   paced = rounded(placement)
   (distance, bearing) = (paced.distance, paced.bearing)
-  is_steep = green.zones.any(steep => steep.zone.covers(distance, bearing))
-  is_resting =
-    green.patches.any(patch => patch.days.has(day) and patch.zone.covers(distance, bearing))
+  is_steep = terrain.steep_zone_at(green.zones, distance, bearing) is not none
+  is_resting = terrain.resting_patch_at(green.patches, distance, bearing, day) is not none
   if is_steep or is_resting { placement } else { paced }
 }
 

@@ -5,6 +5,7 @@ import ./dates { Days }
 import ./ground { Degrees, compass_bearing }
 import ./plan { GreenPlan, Header }
 import ./rules { is_blocked, is_during, is_free, last_used, should_move }
+import ./terrain
 
 // This is 31 December 9999.
 const last_day: DayNumber = 2_932_896
@@ -122,6 +123,7 @@ fn free_positions(green: GreenPlan, reference: Degrees, day: DayNumber) -> List<
   proved require green.reference == reference
   claim are_the_free(result, green, day)
 
+  // Other days' patches are dropped first, so that each hole doesn't have to look through them.
   resting = green.patches.filter(patch => patch.days.has(day))
   var free = List<Size>()
   for at, hole in green.holes {
@@ -130,7 +132,7 @@ fn free_positions(green: GreenPlan, reference: Degrees, day: DayNumber) -> List<
     }
 
     bearing = compass_bearing(reference, hole.angle)
-    if not resting.any(patch => patch.zone.covers(hole.distance, bearing)) { free.push(at) }
+    if terrain.resting_patch_at(resting, hole.distance, bearing, day) is none { free.push(at) }
   }
 
   free
