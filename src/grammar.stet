@@ -3,7 +3,7 @@
 import time { Date, DayNumber }
 import ./dates { Days }
 import ./ground { Degrees, Distance, Number, Zone }
-import ./plan { Closure, Pin, GreenPlan, Hole, Patch, Steep }
+import ./plan { Closure, GreenPlan, Hole, Patch, Pin, Steep }
 import ./statement { Unit }
 
 // The words of a line, without its comment.

@@ -6,6 +6,7 @@ import ./ground { Bearing, Degrees, Distance, Zone, compass_bearing, touches }
 import ./plan { GreenPlan, Header, Hole }
 import ./rules { last_used }
 import ./schedule
+import ./soundness
 
 // Where one green's hole goes on a day, which is one row of a card. `position` counts from 1, among
 // the green's `position_count` holes. It's none if the hole is a pin's.
@@ -89,7 +90,7 @@ pub fn greens_with_pins(checked: Course, date: Date) -> List<Int> {
 fn placement_on(header: Header, green: Green, day: DayNumber) -> Placement {
   proved require day >= header.start.day_number() and not rules.is_closed(header, day)
   proved require schedule.are_right(green.stretches, header, green.written)
-  proved require course.is_never_blocked(header, green.written)
+  proved require soundness.is_never_blocked(header, green.written)
   claim belongs_to(result, header, green.written, day)
   claim is_safe(result, green.written, day)
 
