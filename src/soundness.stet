@@ -11,7 +11,7 @@ pub spec fn is_steep(hole: Hole, reference: Degrees, steep: Steep) -> Bool {
 }
 
 // The green has a reference and a hole, and none of its holes is steep.
-pub spec fn is_sound(green: GreenPlan) -> Bool {
+pub spec fn has_safe_holes(green: GreenPlan) -> Bool {
   green.reference is some(reference) and green.holes.size > 0 and every hole in green.holes {
     every steep in green.zones { not is_steep(hole, reference, steep) }
   }
@@ -31,7 +31,7 @@ pub spec fn is_repeat(green: GreenPlan, at: Int) -> Bool {
 }
 
 // None of the green's patches or pins is a mistake.
-pub spec fn has_sound_dates(header: Header, green: GreenPlan) -> Bool {
+pub spec fn has_sound_patches_and_pins(header: Header, green: GreenPlan) -> Bool {
   (every patch in green.patches { patch.days.last >= header.start.day_number() })
     and every at, pin in green.pins {
       pin.day >= header.start.day_number()
@@ -44,10 +44,16 @@ pub spec fn is_never_blocked(header: Header, green: GreenPlan) -> Bool {
   every day: DayNumber { not is_blocked(header, green, day) }
 }
 
+// The green has no mistake of any kind.
+pub spec fn is_sound(header: Header, green: GreenPlan) -> Bool {
+  has_safe_holes(green)
+    and has_sound_patches_and_pins(header, green)
+    and is_never_blocked(header, green)
+}
+
+// The plan has no mistake of any kind.
 pub spec fn is_acceptable(plan: Plan) -> Bool {
   header = plan.header
   (every closure in header.closures { closure.days.last >= header.start.day_number() })
-    and every green in plan.greens {
-      is_sound(green) and has_sound_dates(header, green) and is_never_blocked(header, green)
-    }
+    and every green in plan.greens { is_sound(header, green) }
 }
