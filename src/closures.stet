@@ -1,5 +1,5 @@
-// Joins the closures into runs of closed days, so that a card doesn't have to look through them
-// all.
+// Joins the closures into runs of closed days, so that neither a schedule nor a card has to look
+// through them all. All of the running code asks `run_on` whether a day is closed.
 import ./dates { Days }
 import ./plan { Header }
 import ./rules { is_closed, is_during }

@@ -1,28 +1,22 @@
 // Checks a plan. Cards are made only from a Course, and only this module can make one.
-import time { DayNumber }
 import ./closures
 import ./dates { Days }
 import ./faults { Fault }
 import ./ground { Degrees }
-import ./plan { GreenPlan, Header, Hole, Pin, Plan }
+import ./pin_index { PinByDay }
+import ./plan { GreenPlan, Header, Plan }
 import ./reporting { about_steep_holes }
 import ./schedule { Stretch }
 import ./search
 import ./soundness { is_misplaced, is_never_blocked, is_repeat }
 
-// The map has every pin's day, and nothing but pins.
-spec fn is_index_of(pin_by_day: Map<DayNumber, Hole>, pins: [Pin]) -> Bool {
-  (every pin in pins { pin_by_day.has(pin.day) })
-    and every day, hole in pin_by_day { pins.has(Pin { hole, day }) }
-}
-
 pub type Green {
   pub readonly written: GreenPlan,
   pub readonly reference: Degrees,
   pub readonly stretches: List<Stretch>,
-  pub readonly pin_by_day: Map<DayNumber, Hole>,
+  pub readonly pin_by_day: PinByDay,
 }
-  claim is_index_of(@pin_by_day, @written.pins)
+  claim pin_index.is_index_of(@pin_by_day, @written.pins)
   claim @written.reference == @reference and soundness.has_safe_holes(@written)
   claim every at, pin in @written.pins {
     not is_misplaced(@written, pin) and not is_repeat(@written, at)
@@ -60,12 +54,13 @@ pub fn check(plan: Plan) -> Course fails Rejected {
   }
 
   header = plan.header
+  closed = closures.runs_of(header)
   var faults = search.early_closures(header), greens = List<Green>()
   for at, written in plan.greens {
     invariant every done in plan.greens[..at] { reporting.is_reported(header, done, faults) }
     invariant about_steep_holes(faults) == plan.greens[..at].flat_map(search.steep_holes)
 
-    green = check_green(header, written) catch rejected {
+    green = check_green(header, closed, written) catch rejected {
       faults.append(rejected.faults)
       continue
     }
@@ -77,11 +72,12 @@ pub fn check(plan: Plan) -> Course fails Rejected {
     fail Rejected { faults: faults.sorted_by(fault => fault.line) }
   }
 
-  Course { header, greens, closed: closures.runs_of(header) }
+  Course { header, greens, closed }
 }
 
 // Returns the green with its schedule, or fails with all of its faults, of every kind.
-fn check_green(header: Header, written: GreenPlan) -> Green fails Rejected {
+fn check_green(header: Header, closed: [Days], written: GreenPlan) -> Green fails Rejected {
+  proved require closures.are_the_runs(closed, header)
   claim succeeds == soundness.is_sound(header, written)
   claim if succeeds {
     result.written == written and schedule.are_right(result.stretches, header, written)
@@ -107,7 +103,8 @@ fn check_green(header: Header, written: GreenPlan) -> Green fails Rejected {
   reference = written.reference else fail Rejected { faults }
   if written.holes.is_empty() { fail Rejected { faults } }
 
-  stretches = schedule.stretches_of(header, written, reference) catch blocked {
+  pin_by_day = pin_index.index_of(written.pins)
+  stretches = schedule.stretches_of(header, closed, written, reference, pin_by_day) catch blocked {
     faults.push(Fault {
       green: written.number,
       line: written.line,
@@ -118,11 +115,5 @@ fn check_green(header: Header, written: GreenPlan) -> Green fails Rejected {
   }
 
   if not faults.is_empty() { fail Rejected { faults } }
-  Green { written, reference, stretches, pin_by_day: index_of(written.pins) }
-}
-
-fn index_of(pins: [Pin]) -> Map<DayNumber, Hole> {
-  claim is_index_of(result, pins)
-
-  Map.of(pins, pin => (pin.day, pin.hole))
+  Green { written, reference, stretches, pin_by_day }
 }

@@ -1,8 +1,10 @@
 // Works out a green's whole rotation in advance. It goes from one dated line's edge to the next,
 // and not day by day, so that a date in the year 9999 costs no more than tomorrow.
 import time { DayNumber }
+import ./closures
 import ./dates { Days }
 import ./ground { Degrees, compass_bearing }
+import ./pin_index { PinByDay }
 import ./plan { GreenPlan, Header }
 import ./rules { is_blocked, is_during, is_free, last_used, should_move }
 import ./terrain
@@ -84,9 +86,15 @@ spec fn is_all_or_none(days: Days, dated: Days) -> Bool {
 pub data NoFreePosition { day: DayNumber }
 
 // Returns a stretch for every day on which the green's rotation moves, in the order of their dates.
-pub fn stretches_of(header: Header, green: GreenPlan, reference: Degrees) -> List<Stretch>
-    fails NoFreePosition {
-  proved require green.reference == reference
+pub fn stretches_of(
+  header: Header,
+  closed: [Days],
+  green: GreenPlan,
+  reference: Degrees,
+  pin_by_day: PinByDay,
+) -> List<Stretch> fails NoFreePosition {
+  proved require closures.are_the_runs(closed, header)
+  proved require green.reference == reference and pin_index.is_index_of(pin_by_day, green.pins)
   claim succeeds == every day: DayNumber { not is_blocked(header, green, day) }
   claim if succeeds { are_right(result, header, green) }
   claim if fails NoFreePosition { day: named } {
@@ -100,8 +108,8 @@ pub fn stretches_of(header: Header, green: GreenPlan, reference: Degrees) -> Lis
     invariant next == last_used(header, green, day - 1) + 1
     invariant are_right_before(stretches, header, green, day)
 
-    days = days_alike(header, green, day)
-    if not is_closed(header, day) and not green.pins.any(pin => pin.day == day) {
+    days = days_alike(closed, green, day)
+    if closures.run_on(closed, day) is none and not pin_by_day.has(day) {
       free = free_positions(green, reference, day)
       if free.is_empty() { fail NoFreePosition { day } }
       stretch = Stretch { days, free, offset: free.find_where(at => at >= next) else 0 }
@@ -149,22 +157,21 @@ pub fn position_on(stretches: [Stretch], day: DayNumber) -> Size {
   stretches[stretches.partition_point(stretch => stretch.days.last < day)].position_on(day)
 }
 
-fn is_closed(header: Header, day: DayNumber) -> Bool {
-  claim result == rules.is_closed(header, day)
-
-  header.closures.any(closure => closure.days.has(day))
-}
-
-// Returns the days from `first` until just before a dated line next begins or stops applying.
-fn days_alike(header: Header, green: GreenPlan, first: DayNumber) -> Days {
+// Returns the days from `first` until just before a run of closed days, a patch or a pin next
+// begins or stops applying.
+fn days_alike(closed: [Days], green: GreenPlan, first: DayNumber) -> Days {
   claim result.first == first and first <= result.last
-  claim if first >= header.start.day_number() { are_alike(header, green, result) }
+  claim every header: Header {
+    if closures.are_the_runs(closed, header) and first >= header.start.day_number() {
+      are_alike(header, green, result)
+    }
+  }
 
   var alike = Days { first, last: last_day }
-  for at, closure in header.closures {
-    invariant every done in header.closures[..at] { is_all_or_none(alike, done.days) }
+  for at, run in closed {
+    invariant every done in closed[..at] { is_all_or_none(alike, done) }
 
-    alike = cut_short(alike, closure.days)
+    alike = cut_short(alike, run)
   }
 
   for at, patch in green.patches {
