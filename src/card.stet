@@ -23,9 +23,10 @@ pub const cut_line = "- ".repeat(35) + "-\n"
 pub fn render(checked: Course, date: Date, figures: Figures) -> Text {
   require date.day_number() >= checked.header.start.day_number()
 
+  spec is_open = not rules.is_closed(checked.header, date.day_number())
+
   // A card has a table just when the course is open.
-  claim unicode.format_table.calls.size
-    == if rules.is_closed(checked.header, date.day_number()) { 0 } else { 1 }
+  claim unicode.format_table.calls.size == if is_open { 1 } else { 0 }
 
   // Below the column names, the table has a row for each of the day's placements, and no others.
   claim before unicode.format_table(rows, _) {
@@ -34,8 +35,8 @@ pub fn render(checked: Course, date: Date, figures: Figures) -> Text {
       and every at, placement in placements { rows[at + 1] == row(placement, checked.header.unit) }
   }
 
-  // This card's own placements are compared with the last open day's, in the same figures.
-  claim wear.unmoved_greens.calls.size == unicode.format_table.calls.size
+  // An open day's own placements are compared with the last open day's, in the same figures.
+  claim wear.unmoved_greens.calls.size == if is_open { 1 } else { 0 }
   claim before wear.unmoved_greens(compared, on, with_figures, today) {
     (compared, on, with_figures) == (checked, date, figures)
       and last pacing.placements_shown(checked, date, figures) returned some(placements)
@@ -43,34 +44,50 @@ pub fn render(checked: Course, date: Date, figures: Figures) -> Text {
   }
 
   // Just a closed day's card looks for unused pins, and they're that day's.
-  claim rotation.greens_with_pins.calls.size == 1 - unicode.format_table.calls.size
+  claim rotation.greens_with_pins.calls.size == if is_open { 0 } else { 1 }
   claim before rotation.greens_with_pins(searched, on) { (searched, on) == (checked, date) }
 
   var card = ""
   if checked.header.name is some(name) { card.add("{name}\n") }
-  day = zone.format("%A %-d %B %Y", date.start_of_day())
-  placements = pacing.placements_shown(checked, date, figures)
-    else return "{card}Closed on {day}\n{unused_pin_notes(checked, date)}"
-  card.add("Hole placements for {day}\n\n")
-
-  var rows: List<List<Text>> = [column_names]
-  for placement in placements { rows.push(row(placement, checked.header.unit)) }
-
-  // The compass point, in a last column with no name, is the only one that's aligned left.
-  card.add(unicode.format_table(rows, List.filled(column_names.size, unicode.Align.right)))
-  card.add("\n{legend}\n")
-  if figures is :rounded { card.add(rounding_notes(placements)) }
-  for green in wear.unmoved_greens(checked, date, figures, placements) {
-    card.add("Green {green}'s hole is in the same spot as on the last open day.\n")
-  }
+  card.add(match pacing.placements_shown(checked, date, figures) {
+    some(placements) => open_day(checked, date, figures, placements)
+    none => closed_day(checked, date)
+  })
 
   card
 }
 
-// Names each green with a pin on a closed day, since the closure may be the mistake.
-fn unused_pin_notes(checked: Course, date: Date) -> Text {
+fn open_day(checked: Course, date: Date, figures: Figures, placements: [Placement]) -> Text {
+  proved require placements.size == checked.greens.size
+
+  var text = "Hole placements for {long_date(date)}\n\n"
+  text.add(table_of(placements, checked.header.unit))
+  text.add("\n{legend}\n")
+  if figures is :rounded { text.add(rounding_notes(placements)) }
+  text.add(same_spot_notes(wear.unmoved_greens(checked, date, figures, placements)))
+  text
+}
+
+fn closed_day(checked: Course, date: Date) -> Text {
+  "Closed on {long_date(date)}\n{unused_pin_notes(rotation.greens_with_pins(checked, date))}"
+}
+
+fn long_date(date: Date) -> Text { zone.format("%A %-d %B %Y", date.start_of_day()) }
+
+// Names each green whose hole hasn't moved, since its spot gets double wear.
+fn same_spot_notes(greens: [Int]) -> Text {
   var notes = ""
-  for green in rotation.greens_with_pins(checked, date) {
+  for green in greens {
+    notes.add("Green {green}'s hole is in the same spot as on the last open day.\n")
+  }
+
+  notes
+}
+
+// Names each green with a pin on a closed day, since the closure may be the mistake.
+fn unused_pin_notes(greens: [Int]) -> Text {
+  var notes = ""
+  for green in greens {
     notes.add("Green {green}'s pin isn't used, since no holes are cut today.\n")
   }
 
@@ -89,6 +106,14 @@ fn rounding_notes(placements: [Placement]) -> Text {
   }
 
   notes
+}
+
+fn table_of(placements: [Placement], unit: Unit) -> Text {
+  var rows: List<List<Text>> = [column_names]
+  for placement in placements { rows.push(row(placement, unit)) }
+
+  // The compass point, in a last column with no name, is the only one that's aligned left.
+  unicode.format_table(rows, List.filled(column_names.size, unicode.Align.right))
 }
 
 fn row(placement: Placement, unit: Unit) -> List<Text> {
